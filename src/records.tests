@@ -1,0 +1,71 @@
+import ./samples { dex, slow_checksum }
+
+fn outline(file: [u8]) -> List<Text> {
+  split(file).map(piece => match piece {
+    :verified(record) => "record at {record.line}"
+    :damaged(damage) => damage.message()
+  })
+}
+
+fn sample() -> Text { dex("ID1*M1\nPA1*10\nPA2*120*6000*7*350") }
+
+// This is the published check value of CRC-16/ARC.
+expect checksum("123456789") == 0xbb3d
+
+test "the checksum matches a bit-by-bit one" (body: List<u8>) {
+  expect checksum(body) == slow_checksum(body)
+}
+
+test "fields are numbered from the segment's name, and trimmed" {
+  expect field("PA2* 12 **7\r", 0) == "PA2"
+  expect field("PA2* 12 **7\r", 1) == "12"
+  expect field("PA2* 12 **7\r", 2) == ""
+  expect field("PA2* 12 **7\r", 3) == "7"
+  expect field("PA2* 12 **7\r", 4) == ""
+}
+
+test "a file may hold several records, with padding around them" {
+  expect outline("") == []
+  expect outline(sample()) == ["record at 2"]
+  expect outline("\u{feff}{sample()}\r\n{sample()}\u{0}\u{1a}") == ["record at 2", "record at 11"]
+}
+
+test "a damaged record is located, and doesn't spoil the next" {
+  expect outline(sample().replace("*120*", "*121*") + sample())
+    == ["left out lines 2-6: the record's checksum is 7F4E, but its G85 says BE4E", "record at 10"]
+  expect outline("ST*001\r\nID1*M1\r\n{sample()}")
+    == ["left out lines 1-2: the record ends without a G85 checksum", "record at 4"]
+  expect outline(sample().replace("ST*", "SX*") + sample())
+    == ["left out lines 2-6: not inside a record", "record at 10"]
+}
+
+test "a record needs a checksum of up to four hex digits" {
+  expect outline("ST*001\r\nG85*{each("", "XYZW", "-1", "12345")}\r\n")
+    == ["left out lines 1-2: the record's G85 isn't a checksum"]
+  expect outline("ST*001\r\nID1*M1\r\n{each("", "SE*3*0001\r\n")}")
+    == ["left out lines 1-2: the record ends without a G85 checksum"]
+}
+
+test "a segment after the checksum isn't trusted" {
+  expect outline(sample().replace("SE*", "PA2*999\r\nSE*"))
+    == ["record at 2", "left out line 7: not inside a record"]
+}
+
+test "changed line ends fail the checksum, with a hint" {
+  expect outline(sample().replace("\r", ""))[0].ends_with("(were its CR LF line ends changed?)")
+}
+
+test "any change to one byte of a record is reported, and nothing in it is verified" {
+  file = sample()
+  start = file.find_bytes("ST*") else panic("it has a record")
+  end = file.find_bytes("G85*") else panic("it has a checksum")
+  for at in start..end + 4 {
+    for byte in 0..=255 {
+      if byte == Int(file[at]) { continue }
+      var changed = copy file.bytes
+      changed[at] = u8(byte)
+      pieces = split(changed)
+      expect not pieces.is_empty() and pieces.all(piece => piece is :damaged(_))
+    }
+  }
+}
