@@ -3,6 +3,7 @@
 // Reads vending machine audit files, and reports the records that can't be trusted.
 import cli
 import io
+import ./audit
 import ./records
 
 const needs_attention: u8 = 1
@@ -22,8 +23,13 @@ fn read_audit_file(file: cli.File) -> List<Text> {
 
   var problems = List<Text>()
   for piece in pieces {
-    if piece is :damaged(damage) {
-      problems.push("{file.text()}:{damage.first_line}: {damage.message()}")
+    match piece {
+      :damaged(damage) => problems.push("{file.text()}:{damage.first_line}: {damage.message()}")
+      :verified(record) => {
+        _ = audit.parse(record) catch e {
+          problems.push("{file.text()}:{e.line}: left out the record: {e.problem.message}")
+        }
+      }
     }
   }
 

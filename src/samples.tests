@@ -1,4 +1,5 @@
 // Builds audit files for the tests, using none of the program's code.
+import time
 
 // CRC-16/ARC, a bit at a time.
 pub fn slow_checksum(body: [u8]) -> u16 {
@@ -19,4 +20,9 @@ pub fn dex(segments: Str) -> Text {
   sum = Int(slow_checksum(body)).hex(4).upper_ascii()
   count = body.count("\n") + 2
   "DXS*ACME000001*VA*V1/6*1\r\n{body}G85*{sum}\r\nSE*{count}*0001\r\nDXE*1*1\r\n"
+}
+
+// Takes a time such as "2027-01-04 09:30:00".
+pub fn moment(text: Str) -> Moment {
+  time.parse("{text.replace(" ", "T")}Z") else panic("not a time: {text}")
 }
