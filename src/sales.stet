@@ -1,0 +1,73 @@
+// Works out one selection's sales since a fill, and its refill.
+//
+// Sales are the difference between two lifetime counts. Nothing is added up read by read, so it
+// doesn't matter if a read is missing or repeated.
+import ./audit { Count, Lifetime }
+
+// One selection in one read.
+pub data Reading { at: Moment, lifetime: Lifetime }
+
+// A read from `from` to `to` counts as having been taken at the fill.
+pub data Visit { from: Moment, to: Moment } where from <= to
+
+pub table Doubt      | message: Str {
+  went_backward      | "the lifetime count went backward"
+  reads_disagree     | "two reads with the same time disagree"
+  no_read_since_fill | "no read since the fill"
+  no_read_by_fill    | "no read at or before the fill"
+}
+
+pub type Amount = exactly(Count) | at_most(Count) | unknown(Doubt)
+
+// The time of the read to measure from: the first at the fill, or else the last before it.
+fn start_time(visit: Visit, readings: [Reading]) -> Moment? {
+  during = readings.filter(reading => visit.from <= reading.at <= visit.to)
+  if during.min_by(reading => reading.at) is some(first) { return first.at }
+  before = readings.filter(reading => reading.at < visit.from)
+  before.max_by(reading => reading.at)?.at
+}
+
+// Every step is checked, since a count that was reset may have climbed past its old value.
+fn goes_backward(in_order: [Reading]) -> Bool {
+  for i in 1..in_order.size {
+    if in_order[i].lifetime < in_order[i - 1].lifetime { return true }
+  }
+
+  false
+}
+
+// With no order between them, two different counts could be either a sale or a drop.
+fn disagrees(in_order: [Reading]) -> Bool {
+  for i in 1..in_order.size {
+    if in_order[i].at == in_order[i - 1].at and in_order[i] != in_order[i - 1] { return true }
+  }
+
+  false
+}
+
+pub fn sold_since(visit: Visit, readings: [Reading]) -> Amount {
+  if readings.all(reading => reading.at < visit.from) { return :unknown(:no_read_since_fill) }
+  start = start_time(visit, readings) else return :unknown(:no_read_by_fill)
+  var in_order = readings.filter(reading => reading.at >= start)
+  in_order.sort_by(reading => (reading.at, Int(reading.lifetime)))
+  if goes_backward(in_order) { return :unknown(:went_backward) }
+  if disagrees(in_order) { return :unknown(:reads_disagree) }
+
+  first = in_order[0]
+  last = in_order[in_order.size - 1]
+  sold = Int(last.lifetime) - Int(first.lifetime)
+
+  // If the selection sold between two reads at the fill, the fill may have come after that sale.
+  is_exact = start >= visit.from
+    and in_order.all(reading => reading.at > visit.to or reading.lifetime == first.lifetime)
+  if is_exact { :exactly(sold) } else { :at_most(sold) }
+}
+
+// A slot can seem to sell more than it holds, if a fill wasn't recorded.
+pub fn refill(sold: Amount, capacity: Count) -> Amount {
+  match sold {
+    :exactly(count) => :exactly(min(count, capacity))
+    :at_most(count) => :at_most(min(count, capacity))
+    :unknown(doubt) => :unknown(doubt)
+  }
+}
