@@ -1,0 +1,39 @@
+import ./samples { moment }
+
+fn latest_of(rows: Str) -> Fill { parse("machine,date,time\n{rows}")["M1"] }
+
+fn on_the_day(of_day: Str) -> Moment { moment("2027-01-04 {of_day}") }
+
+fn visit_at(of_day: Str, reads: [Str]) -> Visit {
+  latest_of("M1,2027-01-04,{of_day}").visit(reads.map(read_at => on_the_day(read_at)))
+}
+
+fn between(from: Str, to: Str) -> Visit { Visit { from: on_the_day(from), to: on_the_day(to) } }
+
+test "a machine's latest fill counts, wherever it is in the log" {
+  expect latest_of("M1,2027-01-04,\nM2,2027-01-05,\nM1,2026-12-28,10:00").when() == "2027-01-04"
+  expect latest_of("M1,2027-01-04,\nM1,2027-01-04,15:00\nM1,2027-01-04,09:00").when()
+    == "2027-01-04 15:00:00"
+  expect parse("machine,date\nM1,2027-01-04")["M1"].when() == "2027-01-04"
+}
+
+test "a fill needs a machine and a real date and time" {
+  expect latest_of(
+    each(",2027-01-04,", "M1,,", "M1,2027-02-30,", "M1,2027-01-04,25:00")
+  ) fails csv.RecordError { line: 2, .. }
+}
+
+test "a fill with no time takes in its whole day" {
+  expect visit_at("", ["09:00:00"]) == between("00:00:00", "23:59:59")
+}
+
+test "a fill with a time takes the nearest read within 15 minutes" {
+  expect visit_at("10:00", ["09:50:00", "10:04:00"]) == between("10:04:00", "10:04:00")
+  expect visit_at("10:00", ["10:15:00", "09:45:00"]) == between("09:45:00", "09:45:00")
+  expect visit_at("10:00", ["09:44:59", "10:15:01"]) == between("09:45:00", "10:15:00")
+}
+
+test "a fill may be at either end of the calendar" {
+  fill = latest_of("M1,{each("0000-01-01,00:00", "9999-12-31,23:59", "9999-12-31,")}")
+  expect fill.visit([]).from < fill.visit([]).to
+}
