@@ -15,6 +15,10 @@ pub table Doubt      | message: Str {
   reads_disagree     | "two reads with the same time disagree"
   no_read_since_fill | "no read since the fill"
   no_read_by_fill    | "no read at or before the fill"
+  never_read         | "no usable read of this machine"
+  never_filled       | "no fill recorded"
+  not_counted        | "no lifetime count in the latest read"
+  no_capacity        | "no capacity given"
 }
 
 pub type Amount = exactly(Count) | at_most(Count) | unknown(Doubt)
@@ -64,10 +68,11 @@ pub fn sold_since(visit: Visit, readings: [Reading]) -> Amount {
 }
 
 // A slot can seem to sell more than it holds, if a fill wasn't recorded.
-pub fn refill(sold: Amount, capacity: Count) -> Amount {
-  match sold {
-    :exactly(count) => :exactly(min(count, capacity))
-    :at_most(count) => :at_most(min(count, capacity))
-    :unknown(doubt) => :unknown(doubt)
+pub fn refill(sold: Amount, capacity: Count?) -> Amount {
+  match (sold, capacity) {
+    (:unknown(doubt), _) => :unknown(doubt)
+    (_, none) => :unknown(:no_capacity)
+    (:exactly(count), some(room)) => :exactly(min(count, room))
+    (:at_most(count), some(room)) => :at_most(min(count, room))
   }
 }

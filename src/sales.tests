@@ -43,5 +43,6 @@ test "a refill stops at the slot's capacity" {
   expect refill(:exactly(9), 10) == :exactly(9)
   expect refill(:exactly(11), 10) == :exactly(10)
   expect refill(:at_most(11), 10) == :at_most(10)
+  expect refill(:exactly(9), none) == :unknown(:no_capacity)
   expect refill(:unknown(:went_backward), 10) == :unknown(:went_backward)
 }
