@@ -2,7 +2,7 @@
 import ./audit { Audit, Count }
 import ./capacities { Slot }
 import ./fills { Fill }
-import ./sales { Amount, Reading }
+import ./sales { Amount, Reading, Visit }
 
 pub data Line { selection: Text, product: Text, capacity: Count?, sold: Amount, refill: Amount }
 
@@ -11,7 +11,12 @@ pub data RefillList {
   location: Text,
   fill: Fill?,
   last_read_at: Moment?,
+  was_last_read_at_fill: Bool,
   lines: List<Line>,
+}
+
+pub fn RefillList.is_complete(self) -> Bool {
+  not @lines.is_empty() and @lines.all(line => line.refill is not :unknown(_))
 }
 
 // `location` and `selections` are what the machine had at `last_read_at`.
@@ -50,7 +55,7 @@ fn History.add(edit self, audit: Audit) {
   @selections.extend(audit.selections)
 }
 
-fn History.sold(self, selection: Str, visit: sales.Visit?) -> Amount {
+fn History.sold(self, selection: Str, visit: Visit?) -> Amount {
   last_read_at = @last_read_at else return :unknown(:never_read)
   since = visit else return :unknown(:never_filled)
   readings = @readings.get(selection) else return :unknown(:not_counted)
@@ -67,8 +72,7 @@ fn listed_first(listed: [Text], others: [Text]) -> List<Text> {
   names.keys()
 }
 
-fn History.lines(self, slots: Map<Text, Slot>, fill: Fill?) -> List<Line> {
-  visit = fill?.visit(@read_times)
+fn History.lines(self, slots: Map<Text, Slot>, visit: Visit?) -> List<Line> {
   listed_first(slots.keys(), @selections.keys()).map(selection => {
     slot = slots.get(selection)
     sold = @sold(selection, visit)
@@ -89,12 +93,16 @@ pub fn Fleet.refill_lists(
   listed_first(slots.keys(), @histories.keys() + last_fills.keys()).map(machine => {
     history = @histories.get(machine) else no_history
     fill = last_fills.get(machine)
+    visit = fill?.visit(history.read_times)
     RefillList {
       machine,
       location: history.location,
       fill,
       last_read_at: history.last_read_at,
-      lines: history.lines(slots.get(machine) else no_slots, fill),
+      was_last_read_at_fill: visit is some(span)
+        and history.last_read_at is some(at)
+        and span.from <= at <= span.to,
+      lines: history.lines(slots.get(machine) else no_slots, visit),
     }
   })
 }

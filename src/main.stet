@@ -1,22 +1,42 @@
-// refill AUDIT...
+// refill --capacities FILE --fills FILE AUDIT...
 //
-// Reads vending machine audit files, and reports the records that can't be trusted.
+// Reads vending machine audit files, and prints a refill list for each machine.
 import cli
 import io
+import printf
 import ./audit
+import ./capacities
+import ./fills
+import ./fleet { Fleet }
 import ./records
+import ./report
 
+// The exit codes.
 const needs_attention: u8 = 1
+const bad_input: u8 = 2
+const output_lost: u8 = 3
 
-// Verifies the checksums in EVA-DTS audit files.
-data Options { audits: AuditFiles }
+// Prints refill lists from EVA-DTS audit files.
+data Options {
+  // CSV with the columns machine, selection, capacity and, optionally, product
+  capacities: cli.File,
+  fills: cli.File,  // CSV with the columns machine, date and, optionally, time
+  audits: AuditFiles,
+}
 
 type AuditFiles = List<cli.File> where it.size > 0
 
 Options is cli.Cli { audits as "AUDIT" }
 
-// Returns the problems, each with its location.
-fn read_audit_file(file: cli.File) -> List<Text> {
+type BadTable { message: Text }
+
+fn read_table<T: Owned, E: Shown>(file: cli.File, parse: fn(Str) -> T fails E) -> T {
+  text = io.read_text(file.path()) catch e { fail BadTable { message: e.unquoted() } }
+  parse(text) catch e { fail BadTable { message: "{file.text()}: {e}" } }
+}
+
+// Adds the file's good records, and returns its problems, each with its location.
+fn add_audit_file(edit machines: Fleet, file: cli.File) -> List<Text> {
   contents = io.read(file.path()) catch e { return [e.unquoted()] }
   pieces = records.split(contents)
   if pieces.is_empty() { return ["{file.text()}: it holds no records"] }
@@ -25,10 +45,8 @@ fn read_audit_file(file: cli.File) -> List<Text> {
   for piece in pieces {
     match piece {
       :damaged(damage) => problems.push("{file.text()}:{damage.first_line}: {damage.message()}")
-      :verified(record) => {
-        _ = audit.parse(record) catch e {
-          problems.push("{file.text()}:{e.line}: left out the record: {e.problem.message}")
-        }
+      :verified(record) => machines.add(audit.parse(record)) catch e {
+        problems.push("{file.text()}:{e.line}: left out the record: {e.problem.message}")
       }
     }
   }
@@ -36,9 +54,35 @@ fn read_audit_file(file: cli.File) -> List<Text> {
   problems
 }
 
+fn complain(message: Str) {
+  io.print_error("refill: {printf.replace_control_chars(message)}")
+}
+
+fn run(options: Options) -> u8 {
+  slots = read_table(options.capacities, text => capacities.parse(text))
+  last_fills = read_table(options.fills, text => fills.parse(text))
+
+  var machines = Fleet.new(), problem_count = 0
+  for file in options.audits {
+    for problem in add_audit_file(edit machines, file) {
+      complain(problem)
+      problem_count += 1
+    }
+  }
+
+  lists = machines.refill_lists(slots, last_fills)
+  io.with_stdout(add => add(report.text(lists, problem_count))) catch e {
+    complain("the output is incomplete: {e.unquoted()}")
+    return output_lost
+  }
+
+  if problem_count == 0 and lists.all(list => list.is_complete()) { 0 } else { needs_attention }
+}
+
 fn main() -> u8 {
   options = cli.read<Options>("refill") catch e { return cli.report(e) }
-  problems = options.audits.flat_map(file => read_audit_file(file))
-  for problem in problems { io.print_error("refill: {problem}") }
-  if problems.is_empty() { 0 } else { needs_attention }
+  run(options) catch e {
+    complain(e.message)
+    bad_input
+  }
 }

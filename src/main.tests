@@ -1,18 +1,98 @@
 // These tests run the real main on a simulated machine.
-import server/scenarios { CommandResult, run_command, write_file }
+import server/scenarios { CommandResult, run_command, start_command, write_file }
 import ./samples { dex }
 
-fn with_tool(scene: fn()) { scenarios.run(main, autostart: false, scene) }
+// A read of M1 at 09:00 on a day in January, with the counters of selections 10 and 11.
+fn read_on(day: Int, cola: Str, chips: Str) -> Text {
+  dex("ID1*M1***Lobby\nPA1*10\nPA2*{cola}\nPA1*11\nPA2*{chips}\nEA3*1*27010{day}*0900")
+}
 
-test "files that can't be used are reported" with scenarios {
+// M1 was filled on the 1st, and the files 1, 2 and 3 are its reads on those days.
+fn with_tool(scene: fn()) {
+  scenarios.run(main, autostart: false, () => {
+    write_file("slots", "machine,selection,capacity,product\nM1,10,20,Cola\nM1,11,8,Chips\n")
+    write_file("fills", "machine,date\nM1,2027-01-01\n")
+    write_file("1", read_on(1, "100**30", "50**6"))
+    write_file("2", read_on(2, "104**4", "51**1"))
+    write_file("3", read_on(3, "109**5", "53**2"))
+    scene()
+  })
+}
+
+const tables = "--capacities slots --fills fills"
+
+fn refill(files: Str) -> CommandResult { run_command("{tables} {files}") }
+
+const usual_list = """
+  Machine M1 (Lobby)
+  Filled 2027-01-01, last read 2027-01-03 09:00:00
+  Selection  Product  Capacity  Sold  Refill  Note
+  10         Cola           20     9       9
+  11         Chips           8     3       3
+  Total to load: 12
+
+  """
+
+test "missing, repeated and shuffled collections give the same list" with scenarios {
   with_tool(() => {
-    write_file("good", dex("ID1*M1\nID5*270104*0930"))
+    for files in ["1 2 3", "1 3", "3 1 2 3 2 1"] {
+      expect refill(files) == CommandResult { stdout: usual_list }
+    }
+  })
+}
+
+test "a record that fails its checksum adds nothing, and is located" with scenarios {
+  with_tool(() => {
+    write_file(
+      "both",
+      read_on(3, "109**5", "53**2") + read_on(4, "110", "54").replace("*54", "*59"),
+    )
+    outcome = refill("1 both")
+    expect outcome.exit_code == 1
+    expect outcome.stderr.starts_with(
+      "refill: both:13: left out lines 13-20: the record's checksum"
+    )
+    expect outcome.stdout
+      == "{usual_list}\nThe audit files had 1 problem, so some sales may be missing.\n"
+  })
+}
+
+test "a count that goes backward makes only that selection unknown" with scenarios {
+  with_tool(() => {
+    write_file("4", read_on(4, "2**2", "60**7"))
+    expect refill("1 3 4") == CommandResult {
+      exit_code: 1,
+      stdout: """
+        Machine M1 (Lobby)
+        Filled 2027-01-01, last read 2027-01-04 09:00:00
+        Selection  Product  Capacity     Sold   Refill  Note
+        10         Cola           20  unknown  unknown  the lifetime count went backward
+        11         Chips           8       10        8  sold more than it holds: is a fill unrecorded?
+        Total to load: 8, plus 1 unknown selection
+
+        """,
+    }
+  })
+}
+
+test "the list says when a number is only a limit, or is out of date" with scenarios {
+  with_tool(() => {
+    expect refill("1").stdout.contains("09:00:00 (at the fill, so later sales are missing)\n")
+    expect refill("3").stdout.ends_with("no read at or before the fill\nTotal to load: unknown\n")
+    write_file("fills", "machine,date\nM1,2027-01-02\n")
+    expect refill("1 3").stdout
+      .ends_with("up to 3  up to 3  the count at the fill is uncertain\nTotal to load: up to 12\n")
+  })
+}
+
+test "files that can't be used are reported, and the rest still count" with scenarios {
+  with_tool(() => {
     write_file("odd", dex("ID1*M1\nPA1*10\nPA2*many"))
     write_file("cut", "\r\nST*001*0001\r\nID1*M1")
     write_file("empty", "")
-    expect run_command("good") == CommandResult {}
-    expect run_command("cut odd missing empty good") == CommandResult {
+    expect refill("1 cut odd missing empty 3") == CommandResult {
       exit_code: 1,
+      stdout: "{usual_list}\nThe audit files had 4 problems, so some sales may be missing.\n",
       stderr: """
         refill: cut:2: left out lines 2-3: the record ends without a G85 checksum
         refill: odd:5: left out the record: a sales count isn't a whole number
@@ -21,5 +101,33 @@ test "files that can't be used are reported" with scenarios {
 
         """,
     }
+  })
+}
+
+test "a mistake in the operator's own files stops the run" with scenarios {
+  with_tool(() => {
+    expect run_command("--capacities x --fills fills 1")
+      == CommandResult { exit_code: 2, stderr: "refill: x: no such file or folder\n" }
+    expect refill("").exit_code == 2
+    write_file("slots", "machine,selection,capacity\nM1,10,5\nM1,10,6\n")
+    expect refill("1 3") == CommandResult {
+      exit_code: 2,
+      stderr: "refill: slots: line 3: selection 10 of M1 is listed twice\n",
+    }
+  })
+}
+
+test "a machine's text can't control the terminal" with scenarios {
+  with_tool(() => {
+    write_file("evil", dex("ID1*\u{1b}[2J***\u{1b}[2J\nID5*270101*0900\nPA1*\u{1b}[2J"))
+    expect refill("evil").stdout.count("\u{fffd}[2J") == 3
+  })
+}
+
+test "a reader that goes away ends the tool with 141" with scenarios {
+  with_tool(() => {
+    process = start_command("{tables} 1 3")
+    process.close_output()
+    expect process.wait_for_exit(1m) == 141
   })
 }

@@ -1,0 +1,92 @@
+// Lays out refill lists for the person who loads the truck.
+import printf
+import time
+import unicode
+import ./fleet { Line, RefillList }
+import ./sales { Amount }
+
+fn amount_text(amount: Amount) -> Text {
+  match amount {
+    :exactly(count) => "{count}"
+    :at_most(count) => "up to {count}"
+    :unknown(_) => "unknown"
+  }
+}
+
+fn note(line: Line) -> Str {
+  match line.refill {
+    :exactly(count) if line.sold != :exactly(count) =>
+      "sold more than it holds: is a fill unrecorded?"
+    :exactly(_) => ""
+    :at_most(_) => "the count at the fill is uncertain"
+    :unknown(doubt) => doubt.message
+  }
+}
+
+fn row(line: Line) -> List<Text> {
+  capacity = if line.capacity is some(count) { "{count}" } else { "" }
+  [
+    line.selection,
+    line.product,
+    capacity,
+    amount_text(line.sold),
+    amount_text(line.refill),
+    note(line),
+  ]
+}
+
+fn total(lines: [Line]) -> Text {
+  var sum: i128 = 0, prefix = "", unknown = 0
+  for line in lines {
+    match line.refill {
+      :exactly(count) => sum += count
+      :at_most(count) => {
+        sum += count
+        prefix = "up to "
+      }
+      :unknown(_) => unknown += 1
+    }
+  }
+
+  if unknown == lines.size { return "unknown" }
+  if unknown == 0 { return "{prefix}{sum}" }
+  "{prefix}{sum}, plus {unknown.with_noun("unknown selection", "unknown selections")}"
+}
+
+fn heading(list: RefillList) -> Text {
+  name = if list.location == "" { list.machine } else { "{list.machine} ({list.location})" }
+  filled = if list.fill is some(fill) { "Filled {fill.when()}" } else { "No fill recorded" }
+  last_read = if list.last_read_at is some(at) {
+    "last read {time.date(at)} {time.time_of_day(at)}"
+  } else {
+    "no usable read"
+  }
+
+  warning = if list.was_last_read_at_fill {
+    " (at the fill, so later sales are missing)"
+  } else {
+    ""
+  }
+
+  "Machine {printf.replace_control_chars(name)}\n{filled}, {last_read}{warning}\n"
+}
+
+fn machine_text(list: RefillList) -> Text {
+  if list.lines.is_empty() { return "{heading(list)}No selections are known.\n" }
+  var rows: List<List<Text>> = [["Selection", "Product", "Capacity", "Sold", "Refill", "Note"]]
+  for line in list.lines { rows.push(row(line)) }
+  columns = unicode.format_table(rows, [:left, :left, :right, :right, :right])
+  "{heading(list)}{columns}Total to load: {total(list.lines)}\n"
+}
+
+pub fn text(lists: [RefillList], problem_count: Int) -> Text {
+  var parts = lists.map(list => machine_text(list))
+
+  // The messages go to standard error, which someone holding a printout hasn't seen.
+  if problem_count > 0 {
+    problems = problem_count.with_noun("problem", "problems")
+    parts.push("The audit files had {problems}, so some sales may be missing.\n")
+  }
+
+  parts.join("\n")
+}
