@@ -39,7 +39,13 @@ pub fn Fleet.add(edit self, audit: Audit) {
 fn History.add(edit self, audit: Audit) {
   @read_times.push(audit.read_at)
   for counts in audit.counts {
-    reading = Reading { at: audit.read_at, lifetime: counts.lifetime }
+    reading = Reading {
+      at: audit.read_at,
+      lifetime: counts.lifetime,
+      previous_read_at: audit.previous_read_at,
+      since_read: counts.since_read,
+    }
+
     @readings.get_or_insert(counts.selection, []).push(reading)
   }
 

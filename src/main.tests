@@ -85,6 +85,17 @@ test "the list says when a number is only a limit, or is out of date" with scena
   })
 }
 
+test "one file is enough if it names the read at the fill" with scenarios {
+  with_tool(() => {
+    write_file(
+      "only",
+      dex("ID1*M1\nPA1*10\nPA2*104**4\nPA1*11\nPA2*51**1\nEA3*2*270102*0900**270101*0900"),
+    )
+    outcome = refill("only only")
+    expect outcome.exit_code == 0 and outcome.stdout.ends_with("Total to load: up to 5\n")
+  })
+}
+
 test "files that can't be used are reported, and the rest still count" with scenarios {
   with_tool(() => {
     write_file("odd", dex("ID1*M1\nPA1*10\nPA2*many"))

@@ -2,10 +2,15 @@
 //
 // Sales are the difference between two lifetime counts. Nothing is added up read by read, so it
 // doesn't matter if a read is missing or repeated.
-import ./audit { Count, Lifetime }
+import ./audit { Count, Lifetime, SinceRead }
 
 // One selection in one read.
-pub data Reading { at: Moment, lifetime: Lifetime }
+pub data Reading {
+  at: Moment,
+  lifetime: Lifetime,
+  previous_read_at: Moment? = none,
+  since_read: SinceRead? = none,
+}
 
 // A read from `from` to `to` counts as having been taken at the fill.
 pub data Visit { from: Moment, to: Moment } where from <= to
@@ -43,28 +48,54 @@ fn goes_backward(in_order: [Reading]) -> Bool {
 // With no order between them, two different counts could be either a sale or a drop.
 fn disagrees(in_order: [Reading]) -> Bool {
   for i in 1..in_order.size {
-    if in_order[i].at == in_order[i - 1].at and in_order[i] != in_order[i - 1] { return true }
+    if in_order[i].at == in_order[i - 1].at and in_order[i].lifetime != in_order[i - 1].lifetime {
+      return true
+    }
   }
 
   false
 }
 
+// Works back to the lifetime count at the read before this one, if that read's file is missing and
+// it was nearer to the fill than the one at `start`. This is the only use of the count since the
+// last read. If the machine didn't reset that count, the result is too low, which errs toward
+// loading more.
+fn count_at_missing_read(reading: Reading, visit: Visit, start: Moment?) -> Lifetime? {
+  missing_at = try reading.previous_read_at
+  if missing_at > visit.to or (start is some(at) and missing_at <= at) { return none }
+  Lifetime.of(Int(reading.lifetime) - Int(try reading.since_read))
+}
+
+fn difference(later: Lifetime, earlier: Lifetime) -> Count { Int(later) - Int(earlier) }
+
 pub fn sold_since(visit: Visit, readings: [Reading]) -> Amount {
   if readings.all(reading => reading.at < visit.from) { return :unknown(:no_read_since_fill) }
-  start = start_time(visit, readings) else return :unknown(:no_read_by_fill)
-  var in_order = readings.filter(reading => reading.at >= start)
+  start = start_time(visit, readings)
+  var in_order = readings.filter(reading => reading.at >= (start else visit.from))
   in_order.sort_by(reading => (reading.at, Int(reading.lifetime)))
   if goes_backward(in_order) { return :unknown(:went_backward) }
   if disagrees(in_order) { return :unknown(:reads_disagree) }
 
   first = in_order[0]
   last = in_order[in_order.size - 1]
-  sold = Int(last.lifetime) - Int(first.lifetime)
+  if visit.from <= first.at <= visit.to {
+    sold = difference(last.lifetime, first.lifetime)
 
-  // If the selection sold between two reads at the fill, the fill may have come after that sale.
-  is_exact = start >= visit.from
-    and in_order.all(reading => reading.at > visit.to or reading.lifetime == first.lifetime)
-  if is_exact { :exactly(sold) } else { :at_most(sold) }
+    // If the selection sold between two reads at the fill, the fill may have come after that sale.
+    is_exact = in_order.all(reading => reading.at > visit.to or reading.lifetime == first.lifetime)
+    return if is_exact { :exactly(sold) } else { :at_most(sold) }
+  }
+
+  // No read was taken at the fill, so this takes the best lower limit on the count at that time.
+  later = in_order.filter(reading => reading.at > visit.to)
+  worked_back = later.filter_map(reading => count_at_missing_read(reading, visit, start))
+  lowest = worked_back.min_by(count => Int(count))
+  if start is none {
+    count = lowest else return :unknown(:no_read_by_fill)
+    return :at_most(difference(last.lifetime, count))
+  }
+
+  :at_most(difference(last.lifetime, max(first.lifetime, lowest else first.lifetime)))
 }
 
 // A slot can seem to sell more than it holds, if a fill wasn't recorded.

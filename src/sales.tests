@@ -1,9 +1,11 @@
 fn hour(n: Int) -> Moment { Moment.from_seconds(n * 3600) }
 
-// The fill's visit lasts from hour 10 to hour 12. Each read is an hour and a lifetime count.
+fn visit() -> Visit { Visit { from: hour(10), to: hour(12) } }
+
+// Each read is an hour and a lifetime count.
 fn sold(reads: [(Int, Int)]) -> Amount {
   readings = reads.map(((at, count)) => Reading { at: hour(at), lifetime: Lifetime(count) })
-  sold_since(Visit { from: hour(10), to: hour(12) }, readings)
+  sold_since(visit(), readings)
 }
 
 test "sales run from the read at the fill to the latest" {
@@ -37,6 +39,41 @@ test "a count that goes backward is unknown, even if it recovers" {
 
 test "a new fill makes a count that went backward usable again" {
   expect sold([(5, 900), (10, 3), (30, 9)]) == :exactly(6)
+}
+
+// A read that gives the time of the one before it, and the sales since then.
+fn after(previous: Int, at: Int, lifetime: Int, since_read: Int) -> Reading {
+  Reading {
+    at: hour(at),
+    lifetime: Lifetime(lifetime),
+    previous_read_at: hour(previous),
+    since_read: SinceRead(since_read),
+  }
+}
+
+test "if the file from the fill is missing, the next read recovers its count" {
+  expect sold_since(visit(), [after(11, 20, 104, 4)]) == :at_most(4)
+  expect sold_since(visit(), [after(0, 5, 90, 7), after(11, 20, 104, 4), after(25, 30, 109, 1)])
+    == :at_most(9)
+}
+
+test "a count since the last read that wasn't reset doesn't add to the limit" {
+  expect sold_since(visit(), [after(0, 5, 90, 7), after(11, 20, 104, 21)]) == :at_most(14)
+}
+
+test "the count since the last read isn't used if it could leave out sales" {
+  // The previous read was after the fill.
+  expect sold_since(visit(), [after(13, 20, 104, 1)]) == :unknown(:no_read_by_fill)
+
+  // The previous read is here, and the count was reset by hand since.
+  expect sold_since(visit(), [after(0, 5, 90, 7), after(5, 20, 104, 1)]) == :at_most(14)
+  expect sold_since(visit(), [after(0, 10, 100, 7), after(11, 20, 104, 1)]) == :exactly(4)
+
+  // The machine doesn't update the time of its previous read.
+  expect sold_since(visit(), [after(11, 20, 104, 4), after(11, 30, 109, 5)]) == :at_most(9)
+
+  // It's more than the machine has ever sold.
+  expect sold_since(visit(), [after(11, 20, 3, 4)]) == :unknown(:no_read_by_fill)
 }
 
 test "a refill stops at the slot's capacity" {
