@@ -30,15 +30,64 @@ pub type Amount = exactly(Count) | at_most(Count) | unknown(Doubt)
 
 // The time of the read to measure from: the first at the fill, or else the last before it.
 fn start_time(visit: Visit, readings: [Reading]) -> Moment? {
+  claim (result is none) == every reading in readings { reading.at > visit.to }
+  claim if result is some(start) {
+    start <= visit.to and any reading in readings { reading.at == start }
+  }
+
+  claim if result is some(start) {
+    every reading in readings {
+      if reading.at <= visit.to {
+        if reading.at >= visit.from {
+          visit.from <= start <= reading.at
+        } else {
+          reading.at <= start
+        }
+      }
+    }
+  }
+
   during = readings.filter(reading => visit.from <= reading.at <= visit.to)
   if during.min_by(reading => reading.at) is some(first) { return first.at }
   before = readings.filter(reading => reading.at < visit.from)
   before.max_by(reading => reading.at)?.at
 }
 
+spec fn never_drops(readings: [Reading]) -> Bool {
+  every a in readings {
+    every b in readings {
+      if a.at < b.at { a.lifetime <= b.lifetime }
+    }
+  }
+}
+
+spec fn ties_agree(readings: [Reading]) -> Bool {
+  every a in readings {
+    every b in readings {
+      if a.at == b.at { a.lifetime == b.lifetime }
+    }
+  }
+}
+
+spec fn is_in_order(readings: [Reading]) -> Bool {
+  every j in 0..readings.size {
+    every i in 0..j {
+      readings[i].at < readings[j].at
+        or (readings[i].at == readings[j].at and readings[i].lifetime <= readings[j].lifetime)
+    }
+  }
+}
+
 // Every step is checked, since a count that was reset may have climbed past its old value.
 fn goes_backward(in_order: [Reading]) -> Bool {
+  proved require is_in_order(in_order)
+  claim result == not never_drops(in_order)
+
   for i in 1..in_order.size {
+    invariant every b in 0..min(i, in_order.size) {
+      every a in 0..b { in_order[a].lifetime <= in_order[b].lifetime }
+    }
+
     if in_order[i].lifetime < in_order[i - 1].lifetime { return true }
   }
 
@@ -47,7 +96,16 @@ fn goes_backward(in_order: [Reading]) -> Bool {
 
 // With no order between them, two different counts could be either a sale or a drop.
 fn disagrees(in_order: [Reading]) -> Bool {
+  proved require is_in_order(in_order)
+  claim result == not ties_agree(in_order)
+
   for i in 1..in_order.size {
+    invariant every b in 0..min(i, in_order.size) {
+      every a in 0..b {
+        if in_order[a].at == in_order[b].at { in_order[a].lifetime == in_order[b].lifetime }
+      }
+    }
+
     if in_order[i].at == in_order[i - 1].at and in_order[i].lifetime != in_order[i - 1].lifetime {
       return true
     }
@@ -62,48 +120,178 @@ fn disagrees(in_order: [Reading]) -> Bool {
 // loading more.
 fn count_at_missing_read(reading: Reading, visit: Visit, start: Moment?) -> Lifetime? {
   missing_at = try reading.previous_read_at
-  if missing_at > visit.to or (start is some(at) and missing_at <= at) { return none }
+  if not (missing_at <= visit.to < reading.at) { return none }
+  if start is some(at) and missing_at <= at { return none }
   Lifetime.of(Int(reading.lifetime) - Int(try reading.since_read))
 }
 
 fn difference(later: Lifetime, earlier: Lifetime) -> Count { Int(later) - Int(earlier) }
 
-pub fn sold_since(visit: Visit, readings: [Reading]) -> Amount {
-  if readings.all(reading => reading.at < visit.from) { return :unknown(:no_read_since_fill) }
-  start = start_time(visit, readings)
-  var in_order = readings.filter(reading => reading.at >= (start else visit.from))
-  in_order.sort_by(reading => (reading.at, Int(reading.lifetime)))
-  if goes_backward(in_order) { return :unknown(:went_backward) }
-  if disagrees(in_order) { return :unknown(:reads_disagree) }
+fn readings_from(start: Moment, readings: [Reading]) -> List<Reading> {
+  readings.filter(reading => reading.at >= start)
+}
 
-  first = in_order[0]
-  last = in_order[in_order.size - 1]
-  if visit.from <= first.at <= visit.to {
-    sold = difference(last.lifetime, first.lifetime)
+fn doubt_about(readings: [Reading]) -> Doubt? {
+  claim result
+    == if not never_drops(readings) {
+      some(Doubt.went_backward)
+    } else if not ties_agree(readings) {
+      some(Doubt.reads_disagree)
+    } else {
+      none
+    }
 
+  in_order = readings.sorted_by(reading => (reading.at, Int(reading.lifetime)))
+  if goes_backward(in_order) { return :went_backward }
+  if disagrees(in_order) { return :reads_disagree }
+  none
+}
+
+// Takes the lowest answer, in case the machine doesn't update the time of its previous read.
+fn count_worked_back(visit: Visit, start: Moment?, readings: [Reading]) -> Lifetime? {
+  claim (result is none)
+    == every reading in readings { count_at_missing_read(reading, visit, start) is none }
+  claim if result is some(lowest) {
+    any reading in readings { count_at_missing_read(reading, visit, start) == lowest }
+  }
+
+  claim if result is some(lowest) {
+    every reading in readings {
+      if count_at_missing_read(reading, visit, start) is some(count) { lowest <= count }
+    }
+  }
+
+  counts = readings.filter_map(reading => count_at_missing_read(reading, visit, start))
+  counts.min_by(count => Int(count))
+}
+
+// The readings run from `start`, and never drop, so the first has the lowest count and the latest
+// has the highest.
+fn measure(visit: Visit, start: Moment?, readings: [Reading]) -> Amount {
+  first =
+    readings.min_by(reading => Int(reading.lifetime))?.lifetime else panic("there's a reading")
+  last = readings.max_by(reading => Int(reading.lifetime))?.lifetime else panic("there's a reading")
+  if start is some(at) and at >= visit.from {
     // If the selection sold between two reads at the fill, the fill may have come after that sale.
-    is_exact = in_order.all(reading => reading.at > visit.to or reading.lifetime == first.lifetime)
+    is_exact = readings.all(reading => reading.at > visit.to or reading.lifetime == first)
+    sold = difference(last, first)
     return if is_exact { :exactly(sold) } else { :at_most(sold) }
   }
 
   // No read was taken at the fill, so this takes the best lower limit on the count at that time.
-  later = in_order.filter(reading => reading.at > visit.to)
-  worked_back = later.filter_map(reading => count_at_missing_read(reading, visit, start))
-  lowest = worked_back.min_by(count => Int(count))
-  if start is none {
-    count = lowest else return :unknown(:no_read_by_fill)
-    return :at_most(difference(last.lifetime, count))
+  match (start, count_worked_back(visit, start, readings)) {
+    (none, none) => :unknown(:no_read_by_fill)
+    (none, some(count)) => :at_most(difference(last, count))
+    (some(_), none) => :at_most(difference(last, first))
+    (some(_), some(count)) => :at_most(difference(last, max(first, count)))
+  }
+}
+
+spec fn is_at_fill(reading: Reading, visit: Visit) -> Bool { visit.from <= reading.at <= visit.to }
+
+spec fn is_latest(reading: Reading, readings: [Reading]) -> Bool {
+  every other in readings { other.at <= reading.at }
+}
+
+// A read at or after the fill matters, and so does the last before it, if none was taken at the
+// fill.
+spec fn matters(reading: Reading, visit: Visit, readings: [Reading]) -> Bool {
+  reading.at >= visit.from
+    or every other in readings { other.at <= reading.at or other.at > visit.to }
+}
+
+pub fn sold_since(visit: Visit, readings: [Reading]) -> Amount {
+  // No sale between a read at the fill and the latest read is lost or counted twice.
+  claim every first in readings {
+    every last in readings {
+      if is_at_fill(first, visit) and is_latest(last, readings) {
+        match result {
+          :exactly(sold) => sold == Int(last.lifetime) - Int(first.lifetime)
+          :at_most(sold) => sold >= Int(last.lifetime) - Int(first.lifetime)
+          :unknown(doubt) => doubt is :went_backward | :reads_disagree
+        }
+      }
+    }
   }
 
-  :at_most(difference(last.lifetime, max(first.lifetime, lowest else first.lifetime)))
+  // Only a read at the fill makes the number exact.
+  claim if result is :exactly(_) {
+    any first in readings { is_at_fill(first, visit) }
+  }
+
+  // And it is exact, unless the reads at the fill have different counts.
+  claim if result is :at_most(_) {
+    every first in readings {
+      if is_at_fill(first, visit) {
+        any other in readings {
+          is_at_fill(other, visit) and other.lifetime != first.lifetime
+        }
+      }
+    }
+  }
+
+  // A count that goes backward is flagged, and nothing else is.
+  claim (result == :unknown(:went_backward)) == any a in readings {
+    any b in readings {
+      matters(a, visit, readings) and a.at < b.at and b.lifetime < a.lifetime
+    }
+  }
+
+  claim if result == :unknown(:reads_disagree) { not ties_agree(readings) }
+
+  if readings.all(reading => reading.at < visit.from) { return :unknown(:no_read_since_fill) }
+  start = start_time(visit, readings)
+  relevant = readings_from(start else visit.from, readings)
+  if doubt_about(relevant) is some(doubt) { return :unknown(doubt) }
+  measure(visit, start, relevant)
 }
 
 // A slot can seem to sell more than it holds, if a fill wasn't recorded.
 pub fn refill(sold: Amount, capacity: Count?) -> Amount {
+  // The refill fits in the slot, and falls short of the sales only if it fills the slot.
+  claim if result is :exactly(load) {
+    sold is :exactly(count)
+      and capacity is some(room)
+      and 0 <= load <= room
+      and load <= count
+      and (load == count or load == room)
+  }
+
+  claim if result is :at_most(load) {
+    sold is :at_most(count)
+      and capacity is some(room)
+      and 0 <= load <= room
+      and load <= count
+      and (load == count or load == room)
+  }
+
+  claim (result is :unknown(_)) == (sold is :unknown(_) or capacity is none)
+
   match (sold, capacity) {
     (:unknown(doubt), _) => :unknown(doubt)
     (_, none) => :unknown(:no_capacity)
     (:exactly(count), some(room)) => :exactly(min(count, room))
     (:at_most(count), some(room)) => :at_most(min(count, room))
   }
+}
+
+spec fn same_readings(a: [Reading], b: [Reading]) -> Bool {
+  (every reading in a { b.has(reading) }) and (every reading in b { a.has(reading) })
+}
+
+// Repeating a read, or changing the order of the reads, changes nothing.
+pub proof fn repeats_and_order_are_ignored(visit: Visit, a: [Reading], b: [Reading]) {
+  require same_readings(a, b)
+
+  claim sold_since(visit, a) == sold_since(visit, b)
+
+  if a.all(reading => reading.at < visit.from) { return }
+  start = start_time(visit, a)
+  prove start == start_time(visit, b)
+  left = readings_from(start else visit.from, a)
+  right = readings_from(start else visit.from, b)
+  prove same_readings(left, right)
+  prove doubt_about(left) == doubt_about(right)
+  prove count_worked_back(visit, start, left) == count_worked_back(visit, start, right)
+  prove measure(visit, start, left) == measure(visit, start, right)
 }
