@@ -67,3 +67,16 @@ test "a count is a whole number that belongs to a selection" {
 }
 
 expect parse_name([0xff], 3) fails Unusable { line: 3, problem: :bad_name }
+
+test "odd segments under a good checksum are read or refused" (position: u16, byte: u8) {
+  var segments =
+    copy "ID1*M1\nID5*270104*0930\nPA1*10\nPA2*12*6*7\nEA3*1*270104*0930**20261228*101530".bytes
+  at = Int(position) % segments.size
+  segments[at] = byte
+  audit = parsed(segments.utf8_lossy()) catch e {
+    expect 2 <= e.line <= 8
+    return
+  }
+
+  expect audit.machine != "" and audit.counts.all(counts => audit.selections.has(counts.selection))
+}
