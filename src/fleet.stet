@@ -4,7 +4,14 @@ import ./capacities { Slot }
 import ./fills { Fill }
 import ./sales { Amount, Reading, Visit }
 
-pub data Line { selection: Text, product: Text, capacity: Count?, sold: Amount, refill: Amount }
+pub data Line {
+  selection: Text,
+  product: Text,
+  capacity: Count?,
+  sold: Amount,
+  refill: Amount,
+  has_higher_older_count: Bool,
+}
 
 pub data RefillList {
   machine: Text,
@@ -84,7 +91,16 @@ fn History.lines(self, slots: Map<Text, Slot>, visit: Visit?) -> List<Line> {
     sold = @sold(selection, visit)
     capacity = slot?.capacity
     refill = sales.refill(sold, capacity)
-    Line { selection, product: slot?.product else "", capacity, sold, refill }
+    has_higher_older_count =
+      @readings.get(selection) is some(readings) and sales.has_higher_older_count(readings)
+    Line {
+      selection,
+      product: slot?.product else "",
+      capacity,
+      sold,
+      refill,
+      has_higher_older_count,
+    }
   })
 }
 

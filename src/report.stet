@@ -15,11 +15,12 @@ fn amount_text(amount: Amount) -> Text {
 
 fn note(line: Line) -> Str {
   match line.refill {
+    :unknown(doubt) => doubt.message
+    _ if line.has_higher_older_count => "an older read has a higher count: is the clock right?"
     :exactly(count) if line.sold != :exactly(count) =>
       "sold more than it holds: is a fill unrecorded?"
     :exactly(_) => ""
     :at_most(_) => "the count at the fill is uncertain"
-    :unknown(doubt) => doubt.message
   }
 }
 

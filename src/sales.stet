@@ -246,6 +246,13 @@ pub fn sold_since(visit: Visit, readings: [Reading]) -> Amount {
   measure(visit, start, relevant)
 }
 
+// A drop before the fill doesn't spoil the refill. But it looks just the same if the machine's
+// clock was set back, and the read with the higher count is really the newest.
+pub fn has_higher_older_count(readings: [Reading]) -> Bool {
+  latest = readings.max_by(reading => (reading.at, Int(reading.lifetime))) else return false
+  readings.any(reading => reading.lifetime > latest.lifetime)
+}
+
 // A slot can seem to sell more than it holds, if a fill wasn't recorded.
 pub fn refill(sold: Amount, capacity: Count?) -> Amount {
   // The refill fits in the slot, and falls short of the sales only if it fills the slot.
