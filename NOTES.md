@@ -19,3 +19,23 @@
 5. If a lifetime count has gone backward since the fill, that selection's refill is unknown.
 6. I'm never told to load more than a slot holds, or less than nothing.
 7. A refill that can't be worked out is shown as unknown, and never as zero.
+
+## Other rules
+- Serial numbers and selections are compared as they're written, apart from spaces around them, so
+  `01` isn't `1`.
+- Machines and selections are listed in the order of the capacities file, and any others follow,
+  sorted. A machine is listed if any input names it, and a selection if it has a capacity or is in
+  the machine's latest read.
+- A selection with no lifetime count in the machine's latest read is unknown.
+- Two reads with the same time and different lifetime counts make the selection unknown, unless
+  they're older than the read that it's measured from.
+- If the latest read is the one at the fill, the refill is 0, and the heading warns that later sales
+  are missing. If it's from before the fill, the refill is unknown.
+- If a read from before the fill has a higher count than the latest, the refill stands, with a note
+  to check the machine's clock.
+- A record with no checksum is left out and reported, and so are lines outside any record, and a
+  record whose checksum is good but whose serial number, time or counts can't be read.
+- An audit file that can't be read is reported, and the others still count.
+- A two-digit year is in the 2000s. Times have no time zone or daylight saving.
+- A selection that's listed twice in the capacities stops the run.
+- Of two fills on the same day, one with a time is preferred to one without.
