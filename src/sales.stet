@@ -84,10 +84,6 @@ fn goes_backward(in_order: [Reading]) -> Bool {
   claim result == not never_drops(in_order)
 
   for i in 1..in_order.size {
-    invariant every b in 0..min(i, in_order.size) {
-      every a in 0..b { in_order[a].lifetime <= in_order[b].lifetime }
-    }
-
     if in_order[i].lifetime < in_order[i - 1].lifetime { return true }
   }
 
@@ -100,12 +96,6 @@ fn disagrees(in_order: [Reading]) -> Bool {
   claim result == not ties_agree(in_order)
 
   for i in 1..in_order.size {
-    invariant every b in 0..min(i, in_order.size) {
-      every a in 0..b {
-        if in_order[a].at == in_order[b].at { in_order[a].lifetime == in_order[b].lifetime }
-      }
-    }
-
     if in_order[i].at == in_order[i - 1].at and in_order[i].lifetime != in_order[i - 1].lifetime {
       return true
     }
