@@ -105,6 +105,23 @@ test "one file is enough if it names the read at the fill" with scenarios {
   })
 }
 
+// A read of selection 10 that names the one before it. Times are written as 270101*0900.
+fn read_after(previous: Str, at: Str, counters: Str) -> Text {
+  dex("ID1*M1\nPA1*10\nPA2*{counters}\nEA3**{at}**{previous}")
+}
+
+const up_to_nine = "up to 9  up to 9  the count at the fill is uncertain\nTotal to load: up to 9\n"
+
+test "losing the first of two reads on the day of a fill loses no sales" with scenarios {
+  with_tool(() => {
+    write_file("slots", "machine,selection,capacity\nM1,10,20\n")
+    write_file("1", read_after("261228*0900", "270101*0900", "100**7"))
+    write_file("2", read_after("270101*0900", "270101*2300", "106**6"))
+    write_file("3", read_after("270101*2300", "270105*0900", "109**3"))
+    for files in ["1 2 3", "2 3"] { expect refill(files).stdout.ends_with(up_to_nine) }
+  })
+}
+
 test "files that can't be used are reported, and the rest still count" with scenarios {
   with_tool(() => {
     write_file("odd", dex("ID1*M1\nPA1*10\nPA2*many"))

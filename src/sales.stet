@@ -20,6 +20,7 @@ pub table Doubt      | message: Str {
   reads_disagree     | "two reads with the same time disagree"
   no_read_since_fill | "no read since the fill"
   no_read_by_fill    | "no read at or before the fill"
+  first_read_missing | "the first read at the fill is missing"
   never_read         | "no usable read of this machine"
   never_filled       | "no fill recorded"
   not_counted        | "no lifetime count in the latest read"
@@ -28,27 +29,58 @@ pub table Doubt      | message: Str {
 
 pub type Amount = exactly(Count) | at_most(Count) | unknown(Doubt)
 
-// The time of the read to measure from: the first at the fill, or else the last before it.
-fn start_time(visit: Visit, readings: [Reading]) -> Moment? {
-  claim (result is none) == every reading in readings { reading.at > visit.to }
-  claim if result is some(start) {
-    start <= visit.to and any reading in readings { reading.at == start }
-  }
+spec fn is_at_fill(reading: Reading, visit: Visit) -> Bool { visit.from <= reading.at <= visit.to }
 
+// No reading from the fill on is earlier than this one.
+spec fn is_first(reading: Reading, visit: Visit, readings: [Reading]) -> Bool {
+  reading.at >= visit.from
+    and every other in readings { other.at < visit.from or other.at >= reading.at }
+}
+
+spec fn is_last_before(reading: Reading, visit: Visit, readings: [Reading]) -> Bool {
+  reading.at < visit.from
+    and every other in readings { other.at <= reading.at or other.at >= visit.from }
+}
+
+// There's a reading at the fill, and the first doesn't say that another came before it there.
+spec fn has_first_read(visit: Visit, readings: [Reading]) -> Bool {
+  (any reading in readings { is_at_fill(reading, visit) }) and every first in readings {
+    if is_first(first, visit, readings) and first.previous_read_at is some(at) {
+      at < visit.from or at >= first.at
+    }
+  }
+}
+
+fn follows_read_at_fill(reading: Reading, visit: Visit) -> Bool {
+  reading.previous_read_at is some(at) and visit.from <= at < reading.at
+}
+
+// The time of the read to measure from: the first at the fill, or if that's missing, the last
+// before the fill. A later read at the fill can't stand in for the first, or the sales between the
+// two would be lost.
+fn start_time(visit: Visit, readings: [Reading]) -> Moment? {
+  claim (result is none)
+    == (not has_first_read(visit, readings)
+      and every reading in readings { reading.at >= visit.from })
   claim if result is some(start) {
-    every reading in readings {
-      if reading.at <= visit.to {
-        if reading.at >= visit.from {
-          visit.from <= start <= reading.at
+    any reading in readings {
+      reading.at == start
+        and if has_first_read(visit, readings) {
+          is_first(reading, visit, readings)
         } else {
-          reading.at <= start
+          is_last_before(reading, visit, readings)
         }
-      }
     }
   }
 
   during = readings.filter(reading => visit.from <= reading.at <= visit.to)
-  if during.min_by(reading => reading.at) is some(first) { return first.at }
+  if during.min_by(reading => reading.at) is some(first)
+      and not during.any(
+        reading => reading.at == first.at and follows_read_at_fill(reading, visit)
+      ) {
+    return first.at
+  }
+
   before = readings.filter(reading => reading.at < visit.from)
   before.max_by(reading => reading.at)?.at
 }
@@ -110,7 +142,7 @@ fn disagrees(in_order: [Reading]) -> Bool {
 // loading more.
 fn count_at_missing_read(reading: Reading, visit: Visit, start: Moment?) -> Lifetime? {
   missing_at = try reading.previous_read_at
-  if not (missing_at <= visit.to < reading.at) { return none }
+  if missing_at > visit.to or missing_at >= reading.at { return none }
   if start is some(at) and missing_at <= at { return none }
   Lifetime.of(Int(reading.lifetime) - Int(try reading.since_read))
 }
@@ -168,8 +200,9 @@ fn measure(visit: Visit, start: Moment?, readings: [Reading]) -> Amount {
     return if is_exact { :exactly(sold) } else { :at_most(sold) }
   }
 
-  // No read was taken at the fill, so this takes the best lower limit on the count at that time.
+  // The count at the fill wasn't read, so this takes the best lower limit on it.
   match (start, count_worked_back(visit, start, readings)) {
+    (none, none) if readings.any(reading => reading.at <= visit.to) => :unknown(:first_read_missing)
     (none, none) => :unknown(:no_read_by_fill)
     (none, some(count)) => :at_most(difference(last, count))
     (some(_), none) => :at_most(difference(last, first))
@@ -177,17 +210,15 @@ fn measure(visit: Visit, start: Moment?, readings: [Reading]) -> Amount {
   }
 }
 
-spec fn is_at_fill(reading: Reading, visit: Visit) -> Bool { visit.from <= reading.at <= visit.to }
-
 spec fn is_latest(reading: Reading, readings: [Reading]) -> Bool {
   every other in readings { other.at <= reading.at }
 }
 
-// A read at or after the fill matters, and so does the last before it, if none was taken at the
-// fill.
+// A read at or after the fill matters, and so does the last before it, if the first at the fill is
+// missing.
 spec fn matters(reading: Reading, visit: Visit, readings: [Reading]) -> Bool {
   reading.at >= visit.from
-    or every other in readings { other.at <= reading.at or other.at > visit.to }
+    or (is_last_before(reading, visit, readings) and not has_first_read(visit, readings))
 }
 
 pub fn sold_since(visit: Visit, readings: [Reading]) -> Amount {
@@ -198,19 +229,18 @@ pub fn sold_since(visit: Visit, readings: [Reading]) -> Amount {
         match result {
           :exactly(sold) => sold == Int(last.lifetime) - Int(first.lifetime)
           :at_most(sold) => sold >= Int(last.lifetime) - Int(first.lifetime)
+          :unknown(:first_read_missing) => not has_first_read(visit, readings)
           :unknown(doubt) => doubt is :went_backward | :reads_disagree
         }
       }
     }
   }
 
-  // Only a read at the fill makes the number exact.
-  claim if result is :exactly(_) {
-    any first in readings { is_at_fill(first, visit) }
-  }
+  // Only the first read at the fill makes the number exact.
+  claim if result is :exactly(_) { has_first_read(visit, readings) }
 
   // And it is exact, unless the reads at the fill have different counts.
-  claim if result is :at_most(_) {
+  claim if result is :at_most(_) and has_first_read(visit, readings) {
     every first in readings {
       if is_at_fill(first, visit) {
         any other in readings {

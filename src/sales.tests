@@ -57,6 +57,25 @@ test "if the file from the fill is missing, the next read recovers its count" {
     == :at_most(9)
 }
 
+test "if the first of two reads at the fill is missing, the second doesn't stand in for it" {
+  later = [after(10, 12, 106, 6), after(12, 30, 109, 3)]
+  expect sold_since(visit(), later + [after(0, 10, 100, 7)]) == :at_most(9)
+  expect sold_since(visit(), later) == :at_most(9)
+  expect sold_since(visit(), later + [after(0, 5, 90, 7)]) == :at_most(9)
+}
+
+test "if the missing first read's count can't be worked back, it takes a read before the fill" {
+  second = Reading { ..after(10, 12, 106, 6), since_read: none }
+  expect sold_since(visit(), [after(0, 5, 90, 7), second]) == :at_most(16)
+  expect sold_since(visit(), [after(0, 5, 900, 7), second]) == :unknown(:went_backward)
+  expect sold_since(visit(), [second]) == :unknown(:first_read_missing)
+}
+
+test "a read at the fill is the first unless it names an earlier one there" {
+  expect sold_since(visit(), [after(each(9, 11, 12), 11, 106, 6), after(11, 30, 109, 3)])
+    == :exactly(3)
+}
+
 test "a count since the last read that wasn't reset doesn't add to the limit" {
   expect sold_since(visit(), [after(0, 5, 90, 7), after(11, 20, 104, 21)]) == :at_most(14)
 }
