@@ -31,6 +31,7 @@
   they're older than the read that it's measured from.
 - If the first read at a fill names an earlier one there, that one is missing, and the fill is treated
   as having no read. So a drop counts from the last read before the fill.
+- A missing count is worked back only from the first read that's here from the fill on.
 - If the latest read is the one at the fill, the refill is 0, and the heading warns that later sales
   are missing. If it's from before the fill, the refill is unknown.
 - If a read from before the fill has a higher count than the latest, the refill stands, with a note

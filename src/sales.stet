@@ -169,21 +169,37 @@ fn doubt_about(readings: [Reading]) -> Doubt? {
   none
 }
 
-// Takes the lowest answer, in case the machine doesn't update the time of its previous read.
-fn count_worked_back(visit: Visit, start: Moment?, readings: [Reading]) -> Lifetime? {
-  claim (result is none)
-    == every reading in readings { count_at_missing_read(reading, visit, start) is none }
-  claim if result is some(lowest) {
-    any reading in readings { count_at_missing_read(reading, visit, start) == lowest }
+// The readings with the earliest time from the fill on.
+fn first_readings(visit: Visit, readings: [Reading]) -> List<Reading> {
+  claim every reading in result { readings.has(reading) and is_first(reading, visit, readings) }
+  claim every reading in readings {
+    if is_first(reading, visit, readings) { result.has(reading) }
   }
 
+  since_fill = readings_from(visit.from, readings)
+  first = since_fill.min_by(reading => reading.at) else return []
+  since_fill.filter(reading => reading.at == first.at)
+}
+
+// Only the first read from the fill on is asked. A later one can name the same missing read, if the
+// machine doesn't update that time, but its count since the last read leaves out the earlier sales.
+// Of reads with the same time, this takes the lowest answer.
+fn count_worked_back(visit: Visit, start: Moment?, readings: [Reading]) -> Lifetime? {
   claim if result is some(lowest) {
-    every reading in readings {
-      if count_at_missing_read(reading, visit, start) is some(count) { lowest <= count }
+    any first in readings {
+      is_first(first, visit, readings) and count_at_missing_read(first, visit, start) == lowest
     }
   }
 
-  counts = readings.filter_map(reading => count_at_missing_read(reading, visit, start))
+  claim every first in readings {
+    if is_first(first, visit, readings)
+        and count_at_missing_read(first, visit, start) is some(count) {
+      result is some(lowest) and lowest <= count
+    }
+  }
+
+  firsts = first_readings(visit, readings)
+  counts = firsts.filter_map(first => count_at_missing_read(first, visit, start))
   counts.min_by(count => Int(count))
 }
 
@@ -232,6 +248,16 @@ pub fn sold_since(visit: Visit, readings: [Reading]) -> Amount {
           :unknown(:first_read_missing) => not has_first_read(visit, readings)
           :unknown(doubt) => doubt is :went_backward | :reads_disagree
         }
+      }
+    }
+  }
+
+  // Whatever the counts since the last read say, a number covers every sale that the lifetime
+  // counts show after the fill.
+  claim if result is :exactly(sold) | :at_most(sold) {
+    every a in readings {
+      every b in readings {
+        if visit.from <= a.at <= b.at { sold >= Int(b.lifetime) - Int(a.lifetime) }
       }
     }
   }
@@ -319,6 +345,12 @@ pub proof fn repeats_and_order_are_ignored(visit: Visit, a: [Reading], b: [Readi
   right = readings_from(start else visit.from, b)
   prove same_readings(left, right)
   prove doubt_about(left) == doubt_about(right)
+
+  // This step keeps the search for the next one short.
+  prove every reading in left {
+    is_first(reading, visit, left) == is_first(reading, visit, right)
+  }
+
   prove count_worked_back(visit, start, left) == count_worked_back(visit, start, right)
   prove measure(visit, start, left) == measure(visit, start, right)
 }

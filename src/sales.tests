@@ -95,6 +95,13 @@ test "the count since the last read isn't used if it could leave out sales" {
   expect sold_since(visit(), [after(11, 20, 3, 4)]) == :unknown(:no_read_by_fill)
 }
 
+test "a later read isn't worked back past one that's here" {
+  // Both name the read at the fill, but the second only counts the sales since the first.
+  reads = [Reading { ..after(11, 20, 102, 2), since_read: none }, after(11, 30, 109, 1)]
+  expect sold_since(visit(), reads) == :unknown(:no_read_by_fill)
+  expect sold_since(visit(), reads + [after(0, 5, 90, 7)]) == :at_most(19)
+}
+
 test "a refill stops at the slot's capacity" {
   expect refill(:exactly(9), 10) == :exactly(9)
   expect refill(:exactly(11), 10) == :exactly(10)
