@@ -30,7 +30,8 @@
 - Two reads with the same time and different lifetime counts make the selection unknown, unless
   they're older than the read that it's measured from.
 - If the first read at a fill names an earlier one there, that one is missing, and the fill is treated
-  as having no read. So a drop counts from the last read before the fill.
+  as having no read. So a drop counts from the last read before the fill. For a fill with a time, the
+  missing read has to be at least as near to it.
 - A missing count is worked back only from the first read that's here from the fill on.
 - If the latest read is the one at the fill, the refill is 0, and the heading warns that later sales
   are missing. If it's from before the fill, the refill is unknown.

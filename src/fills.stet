@@ -42,5 +42,7 @@ pub fn Fill.visit(self, read_times: [Moment]) -> Visit {
   near = read_times.filter(read_at => at - leeway <= read_at <= at + leeway)
   nearest = near.min_by(read_at => ((read_at - at).ms().abs(), read_at))
     else return Visit { from: at - leeway, to: at + leeway }
-  Visit { from: nearest, to: nearest }
+
+  // The visit begins as early as a nearer read could have been, in case that one's file is missing.
+  Visit { from: at - (nearest - at).abs(), to: nearest }
 }

@@ -28,7 +28,7 @@ test "a fill with no time takes in its whole day" {
 }
 
 test "a fill with a time takes the nearest read within 15 minutes" {
-  expect visit_at("10:00", ["09:50:00", "10:04:00"]) == between("10:04:00", "10:04:00")
+  expect visit_at("10:00", ["09:50:00", "10:04:00"]) == between("09:56:00", "10:04:00")
   expect visit_at("10:00", ["10:15:00", "09:45:00"]) == between("09:45:00", "09:45:00")
   expect visit_at("10:00", ["09:44:59", "10:15:01"]) == between("09:45:00", "10:15:00")
 }

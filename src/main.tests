@@ -122,6 +122,22 @@ test "losing the first of two reads on the day of a fill loses no sales" with sc
   })
 }
 
+test "losing the read nearest to a fill with a time loses no sales" with scenarios {
+  with_tool(() => {
+    write_file("slots", "machine,selection,capacity\nM1,10,20\n")
+    write_file("fills", "machine,date,time\nM1,2027-01-01,09:00\n")
+    write_file("1", read_after("261228*0900", "270101*0900", "100**7"))
+    write_file("2", read_after("270101*0900", "270101*0914", "102**2"))
+    write_file("3", read_after("270101*0914", "270105*0900", "109**7"))
+    expect refill("1 2 3").stdout.ends_with("Total to load: 9\n")
+    expect refill("2 3").stdout.ends_with(up_to_nine)
+
+    // Now the missing read is the farther one.
+    write_file("fills", "machine,date,time\nM1,2027-01-01,09:10\n")
+    for files in ["1 2 3", "2 3"] { expect refill(files).stdout.ends_with("Total to load: 7\n") }
+  })
+}
+
 test "files that can't be used are reported, and the rest still count" with scenarios {
   with_tool(() => {
     write_file("odd", dex("ID1*M1\nPA1*10\nPA2*many"))
