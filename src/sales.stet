@@ -237,6 +237,28 @@ spec fn matters(reading: Reading, visit: Visit, readings: [Reading]) -> Bool {
     or (is_last_before(reading, visit, readings) and not has_first_read(visit, readings))
 }
 
+// The first reading from the fill on may name a missing read that was at the fill, or was the last
+// before it. That read's lifetime count was this one's, less its count since the last read.
+spec fn missing_count(reading: Reading, visit: Visit, readings: [Reading]) -> Int? {
+  at = try reading.previous_read_at
+  count = Int(reading.lifetime) - Int(try reading.since_read)
+  is_nearest = every other in readings { other.at < at or other.at >= visit.from }
+  names_it = is_first(reading, visit, readings) and at <= visit.to and at < reading.at
+  if names_it and is_nearest and count >= 0 { count } else { none }
+}
+
+// What a reading shows that the lifetime count had reached by the fill. If reads with the same time
+// differ about a missing count, only the lowest is believed.
+spec fn lower_limit(reading: Reading, visit: Visit, readings: [Reading]) -> Int? {
+  if is_last_before(reading, visit, readings) { return Int(reading.lifetime) }
+  count = try missing_count(reading, visit, readings)
+  is_lowest = every other in readings {
+    if missing_count(other, visit, readings) is some(rival) { count <= rival }
+  }
+
+  if is_lowest { count } else { none }
+}
+
 pub fn sold_since(visit: Visit, readings: [Reading]) -> Amount {
   // No sale between a read at the fill and the latest read is lost or counted twice.
   claim every first in readings {
@@ -276,14 +298,52 @@ pub fn sold_since(visit: Visit, readings: [Reading]) -> Amount {
     }
   }
 
+  // Without the first read at the fill, "up to" is the latest count less the best lower limit.
+  claim if result is :at_most(sold) and not has_first_read(visit, readings) {
+    every last in readings {
+      if is_latest(last, readings) {
+        (any reading in readings {
+          lower_limit(reading, visit, readings) == Int(last.lifetime) - sold
+        })
+          and every reading in readings {
+            if lower_limit(reading, visit, readings) is some(limit) {
+              sold <= Int(last.lifetime) - limit
+            }
+          }
+      }
+    }
+  }
+
+  // It's unknown only for a reason that's true.
+  claim if result is :unknown(doubt) {
+    match doubt {
+      :went_backward => not never_drops(readings)
+      :reads_disagree => not ties_agree(readings)
+      :no_read_since_fill => every reading in readings { reading.at < visit.from }
+      :no_read_by_fill | :first_read_missing => not has_first_read(visit, readings)
+        and (doubt == :no_read_by_fill) == (every reading in readings { reading.at > visit.to })
+        and every reading in readings {
+          reading.at >= visit.from and missing_count(reading, visit, readings) is none
+        }
+      else => false
+    }
+  }
+
+  // There's no number without a read since the fill, or if two that matter disagree.
+  claim if result is not :unknown(_) {
+    (any reading in readings { reading.at >= visit.from }) and every a in readings {
+      every b in readings {
+        if matters(a, visit, readings) and a.at == b.at { a.lifetime == b.lifetime }
+      }
+    }
+  }
+
   // A count that goes backward is flagged, and nothing else is.
   claim (result == :unknown(:went_backward)) == any a in readings {
     any b in readings {
       matters(a, visit, readings) and a.at < b.at and b.lifetime < a.lifetime
     }
   }
-
-  claim if result == :unknown(:reads_disagree) { not ties_agree(readings) }
 
   if readings.all(reading => reading.at < visit.from) { return :unknown(:no_read_since_fill) }
   start = start_time(visit, readings)
