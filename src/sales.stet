@@ -414,3 +414,65 @@ pub proof fn repeats_and_order_are_ignored(visit: Visit, a: [Reading], b: [Readi
   prove count_worked_back(visit, start, left) == count_worked_back(visit, start, right)
   prove measure(visit, start, left) == measure(visit, start, right)
 }
+
+// `next` is the read after `lost`. It names it, and has counted at least the sales since: more, if
+// that count wasn't reset.
+spec fn comes_after(next: Reading, lost: Reading, readings: [Reading]) -> Bool {
+  lost.at < next.at
+    and (every other in readings { other.at < lost.at or other.at > next.at or other == next })
+    and next.previous_read_at == lost.at
+    and next.since_read is some(count)
+    and Int(next.lifetime) - Int(lost.lifetime) <= Int(count) <= Int(next.lifetime)
+}
+
+// If any read at the fill is lost, the number still covers every sale since that read.
+pub proof fn a_lost_read_loses_no_sales(
+  visit: Visit,
+  readings: [Reading],
+  lost: Reading,
+  next: Reading,
+) {
+  require is_at_fill(lost, visit), readings.has(next), comes_after(next, lost, readings)
+  require never_drops(readings + [lost]), ties_agree(readings)
+
+  claim if sold_since(visit, readings) is :exactly(sold) | :at_most(sold) {
+    every later in readings { sold >= Int(later.lifetime) - Int(lost.lifetime) }
+  }
+
+  // It's unknown only if another read at the fill was lost too, before an earlier one that's here.
+  claim if sold_since(visit, readings) is :unknown(doubt) {
+    doubt == :first_read_missing and any earlier in readings { visit.from <= earlier.at < lost.at }
+  }
+
+  prove never_drops(readings)
+  prove every reading in readings {
+    if reading.at < lost.at { reading.lifetime <= lost.lifetime }
+  }
+
+  prove if is_first(next, visit, readings) {
+    missing_count(next, visit, readings) is some(count) and count <= Int(lost.lifetime)
+  }
+}
+
+// "Up to" is never too little, whatever the count really was at a fill that nobody read. It only
+// takes that no read from before the fill had passed that count, and that a count since such a read
+// leaves out no sale since the fill.
+pub proof fn up_to_covers_the_real_sales(visit: Visit, readings: [Reading], at_fill: Lifetime) {
+  require every reading in readings { not is_at_fill(reading, visit) }
+  require every reading in readings {
+    if reading.at < visit.from {
+      reading.lifetime <= at_fill
+    } else if reading.previous_read_at is some(at)
+        and at <= visit.to
+        and reading.since_read is some(count) {
+      Int(count) >= Int(reading.lifetime) - Int(at_fill)
+    } else {
+      true
+    }
+  }
+
+  claim sold_since(visit, readings) is not :exactly(_)
+  claim if sold_since(visit, readings) is :at_most(sold) {
+    every later in readings { sold >= Int(later.lifetime) - Int(at_fill) }
+  }
+}
