@@ -1,5 +1,6 @@
 // These tests run the real main on a simulated machine.
 import server/scenarios { CommandResult, run_command, start_command, write_file }
+import ./machines { Machine, Step, Wait }
 import ./samples { dex }
 
 // A read of M1 at 09:00 on a day in January, with the counters of selections 10 and 11.
@@ -185,84 +186,44 @@ test "a reader that goes away ends the tool with 141" with scenarios {
   })
 }
 
-// What became of the file from a read.
-type Fate = kept | repeated | lost | damaged
-
-// Each step takes a day. A read with `resets` clears the count since the last read.
-type Step = sell(u8) | read(Fate, resets: Bool) | fill(Fate, resets: Bool) | fill_without_read
 type Steps = List<Step> where it.size <= 20
 
-// A machine with one selection, which knows what it has really sold since it was filled.
-type Model {
-  day: Int = 1,
-  lifetime: Int = 1000,
-  since_read: Int = 0,
-  sold_since_fill: Int = 0,
-  previous_read: Text = "*",
-  has_read_at_fill: Bool = false,
-  fills: Text = "machine,date\n",
-  files: List<Text> = [],
-}
+// A machine is filled as it's set up, takes its steps, and is read once more.
+data Life { capacities: [u8; 2], steps: Steps, last_wait: Wait, last_sales: [u8; 2] }
 
-fn Model.read(edit self, fate: Fate, resets: Bool) {
-  now = "2701{@day.zero_pad(2)}*0900"
-  file = dex("ID1*M1\nPA1*10\nPA2*{@lifetime}**{@since_read}\nEA3**{now}**{@previous_read}")
-  match fate {
-    :kept => @files.push(file)
-    :repeated => @files.insert(0, file + file)
-    :lost => {}
-    :damaged => @files.push(file.replace("PA2*", "PA2*9"))
+fn Life.machine(self, serial: Str) -> Machine {
+  var machine = Machine(serial, @capacities)
+  machine.apply(:fill(false))
+  for step in @steps {
+    machine.run(step.wait.length, step.sales)
+    machine.apply(step.event)
   }
 
-  @previous_read = now
-  if resets { @since_read = 0 }
+  machine.run(@last_wait.length, @last_sales)
+  machine.apply(:read(:kept, :nothing, true))
+  machine
 }
 
-fn Model.fill(edit self, has_read: Bool) {
-  @fills.add("M1,2027-01-{@day.zero_pad(2)}\n")
-  @sold_since_fill = 0
-  @has_read_at_fill = has_read
-}
-
-fn Model.apply(edit self, step: Step) {
-  match step {
-    :sell(count) => {
-      @lifetime += count
-      @since_read += count
-      @sold_since_fill += count
-    }
-    :read(fate, resets) => @read(fate, resets)
-    :fill(fate, resets) => {
-      @read(fate, resets)
-      @fill(fate is :kept | :repeated)
-    }
-    :fill_without_read => @fill(false)
+test "the refills match what two machines really sold" (a: Life, b: Life) with scenarios {
+  first = a.machine("M1")
+  second = b.machine("M2")
+  var file = "", locations = List<Text>()
+  for (record, is_damaged) in second.records() + first.records() {
+    // A record begins on the line after its DXS.
+    if is_damaged { locations.push("refill: reads:{file.count("\n") + 2}") }
+    file.add(record)
   }
 
-  @day += 1
-}
-
-test "the refill matches what a machine really sold" (steps: Steps, capacity: u8) with scenarios {
-  var machine = Model {}
-  machine.apply(:fill(:kept, true))
-  for step in steps { machine.apply(step) }
-  machine.apply(:read(:kept, true))
-  needed = min(machine.sold_since_fill, Int(capacity))
   with_tool(() => {
-    write_file("slots", "machine,selection,capacity\nM1,10,{capacity}\n")
-    write_file("fills", machine.fills)
-    write_file("reads", machine.files.join(""))
+    write_file("slots", "machine,selection,capacity\n{first.slot_rows()}{second.slot_rows()}")
+    write_file("fills", "machine,date,time\n{second.fill_rows()}{first.fill_rows()}")
+    write_file("reads", file)
     outcome = refill("reads")
-    damaged = machine.files.count(file => file.contains("PA2*9"))
-    expect outcome.stderr.count("\n") == damaged
-    expect outcome.exit_code == if damaged == 0 { 0 } else { 1 }
+    first.check(outcome.stdout)
+    second.check(outcome.stdout)
+    expect outcome.stderr.lines().map(line => "{line.cut_text(": left out").0}") == locations
 
-    total = outcome.stdout.lines()[4]
-    if machine.has_read_at_fill {
-      expect total == "Total to load: {needed}"
-    } else {
-      expect total.trim_prefix("Total to load: up to ").to_int() is some(limit)
-        and needed <= limit <= capacity
-    }
+    is_clean = locations.is_empty() and not first.has_unknown() and not second.has_unknown()
+    expect outcome.exit_code == if is_clean { 0 } else { 1 }
   })
 }

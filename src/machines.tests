@@ -1,0 +1,243 @@
+// A simulated machine with two selections, which knows what it has really sold. It checks a refill
+// list against that, and against README.md's rules, using none of the program's code.
+import time
+import ./samples { dex, moment }
+
+pub table Wait | length: Duration {
+  no_time      | 0m
+  minute       | 1m
+  five_minutes | 5m
+  leeway       | 15m
+  half_a_day   | 12h
+  day          | 24h
+}
+
+// What became of the file from a read.
+pub type Fate = kept | repeated | lost | damaged
+
+// Some machines leave fields out of a record.
+pub type Omission = nothing | count_since_read | previous_time
+
+pub type Selection = cola | chips
+
+// A read with `resets` clears the counts since the last read.
+pub type Event =
+  | read(Fate, Omission, resets: Bool)
+  | fill(has_time: Bool)
+  | replace_counter(Selection)
+
+pub data Step { wait: Wait, sales: [u8; 2], event: Event }
+
+// `sold` is the truth, which a new counter doesn't reset.
+data Counters { lifetime: Int, since_read: Int = 0, sold: Int = 0, was_replaced: Bool = false }
+
+data Read { at: Moment, previous: Moment?, counters: [Counters; 2], fate: Fate, omits: Omission }
+
+data Fill { at: Moment, has_time: Bool, counters: [Counters; 2] }
+
+pub type Machine {
+  pub readonly serial: Text,
+  capacities: [u8; 2],
+  now: Moment,
+  counters: [Counters; 2],
+  reads: List<Read> = [],
+  fills: List<Fill> = [],
+}
+
+// It's read as it's set up, shortly before midnight, so that short waits cross into the next day.
+pub fn Machine.new(serial: Str, capacities: [u8; 2]) -> Machine {
+  var machine = Machine {
+    serial,
+    capacities,
+    now: moment("2027-01-01 23:40:00"),
+    counters: [Counters { lifetime: 1000 }, Counters { lifetime: 50 }],
+  }
+
+  machine.apply(:read(:kept, :nothing, true))
+  machine
+}
+
+pub fn Machine.run(edit self, wait: Duration, sales: [u8; 2]) {
+  @now += wait
+  for i, count in sales {
+    @counters[i].lifetime += count
+    @counters[i].since_read += count
+    @counters[i].sold += count
+  }
+}
+
+pub fn Machine.apply(edit self, event: Event) {
+  match event {
+    :read(fate, omits, resets) => {
+      previous = @reads.last()?.at
+      if previous == @now { @now += 1m }
+      named = if omits is :previous_time { none } else { previous }
+      @reads.push(Read { at: @now, previous: named, counters: @counters, fate, omits })
+      if resets {
+        for edit counters in @counters { counters.since_read = 0 }
+      }
+    }
+    :fill(has_time) => @fills.push(Fill { at: @now, has_time, counters: @counters })
+    :replace_counter(selection) => {
+      edit counters = @counters[Int(selection)]
+      counters = Counters { lifetime: 0, sold: counters.sold, was_replaced: true }
+    }
+  }
+}
+
+fn stamp(at: Moment) -> Text {
+  "{time.date(at)}*{time.time_of_day(at)}".replace("-", "").replace(":", "")
+}
+
+fn Read.record(self, serial: Str) -> Text {
+  var segments = "ID1*{serial}\n"
+  for i, counters in @counters {
+    since_read = if @omits is :count_since_read { "" } else { "{counters.since_read}" }
+    segments.add("PA1*{Selection.all[i].name}\nPA2*{counters.lifetime}**{since_read}\n")
+  }
+
+  dex("{segments}EA3**{stamp(@at)}**{@previous.map(at => stamp(at)) else "*"}")
+}
+
+// The records that reach the operator, out of order, each with whether it's damaged.
+pub fn Machine.records(self) -> List<(Text, Bool)> {
+  var records = List<(Text, Bool)>()
+  for read in @reads {
+    record = read.record(@serial)
+    if read.fate is :kept | :repeated { records.push((record, false)) }
+    if read.fate is :repeated { records.insert(0, (record, false)) }
+    if read.fate is :damaged { records.push((record.replace("PA2*", "PA2*9"), true)) }
+  }
+
+  records
+}
+
+pub fn Machine.slot_rows(self) -> Text {
+  "{@serial},cola,{@capacities[0]}\n{@serial},chips,{@capacities[1]}\n"
+}
+
+pub fn Machine.fill_rows(self) -> Text {
+  @fills
+    .map(fill => {
+      of_day = if fill.has_time { "{time.time_of_day(fill.at)}" } else { "" }
+      "{@serial},{time.date(fill.at)},{of_day}\n"
+    })
+    .join("")
+}
+
+fn Read.is_here(self) -> Bool { @fate is :kept | :repeated }
+
+fn Machine.last_fill(self) -> Fill {
+  @fills.max_by(fill => (time.date(fill.at).day_number(), fill.has_time, fill.at))
+    else panic("it has been filled")
+}
+
+fn Fill.is_near(self, at: Moment) -> Bool {
+  if @has_time { (at - @at).abs() <= 15m } else { time.date(at) == time.date(@at) }
+}
+
+// Of the reads near a fill, the one with the lowest rank is the read at the fill.
+fn Fill.rank(self, at: Moment) -> (Int, Moment) {
+  (if @has_time { (at - @at).abs().seconds() } else { 0 }, at)
+}
+
+fn Fill.read_in(self, reads: [Read]) -> Read? {
+  near = reads.filter(read => @is_near(read.at))
+  near.min_by(read => @rank(read.at))
+}
+
+type Answer = exactly(Int) | up_to(Int) | unknown
+
+// What README.md says is sold, going only by the records that are here.
+fn Machine.answer(self, i: Int) -> Answer {
+  fill = @last_fill()
+  reads = @reads.filter(read => read.is_here())
+  first =
+    (fill.read_in(reads) else reads.first_where(read => read.at > fill.at)) else return :unknown
+  is_at_fill = fill.is_near(first.at)
+    and not (first.previous is some(at)
+      and fill.is_near(at)
+      and fill.rank(at) < fill.rank(first.at))
+  start = if is_at_fill {
+    first
+  } else {
+    reads.last_where(read => read.at < first.at) else panic("the first read is kept")
+  }
+
+  used = reads.filter(read => read.at >= start.at)
+  counts = used.map(read => read.counters[i].lifetime)
+  if not counts.is_sorted() { return :unknown }
+  latest = counts[counts.size - 1]
+  if is_at_fill {
+    is_steady =
+      used.all(read => not fill.is_near(read.at) or read.counters[i].lifetime == counts[0])
+    return if fill.has_time or is_steady {
+      :exactly(latest - counts[0])
+    } else {
+      :up_to(latest - counts[0])
+    }
+  }
+
+  var at_fill = counts[0]
+  if first.omits is :nothing
+      and first.previous is some(at)
+      and at > start.at
+      and (at < fill.at or fill.is_near(at)) {
+    at_fill = max(at_fill, first.counters[i].lifetime - first.counters[i].since_read)
+  }
+
+  :up_to(latest - at_fill)
+}
+
+// Compares an answer with the real sales since the read at the fill, even if its file is gone, or
+// since the fill itself if no read was taken. The machine's last read has to be kept.
+fn Machine.check_against_real_sales(self, i: Int, answer: Answer) {
+  if @counters[i].was_replaced { return }
+  fill = @last_fill()
+  taken = fill.read_in(@reads)
+  real = @counters[i].sold - (taken?.counters else fill.counters)[i].sold
+  if taken is some(read) and read.is_here() {
+    expect answer == :exactly(real) or (answer == :up_to(real) and not fill.has_time)
+    return
+  }
+
+  // Another read at the fill passes for the lost one if no record that's here names that one.
+  if taken is some(lost) and @reads.first_where(read => read.at > lost.at) is some(next) {
+    if fill.is_near(next.at) and (not next.is_here() or next.previous is none) { return }
+  }
+
+  expect answer is :exactly(count) | :up_to(count) and count >= real
+  if not @reads.any(read => read.is_here() and fill.is_near(read.at)) { expect answer is :up_to(_) }
+}
+
+fn Answer.text(self, limit: Int) -> Text {
+  match self {
+    :exactly(count) => "{min(count, limit)}"
+    :up_to(count) => "up to {min(count, limit)}"
+    :unknown => "unknown"
+  }
+}
+
+// Checks this machine's rows and total in the program's output.
+pub fn Machine.check(self, output: Str) {
+  lines = output.lines()
+  top = lines.find_where(line => line == "Machine {@serial}") else panic("the machine is listed")
+  var total = 0, prefix = "", unknown = 0
+  for i, capacity in @capacities {
+    answer = @answer(i)
+    @check_against_real_sales(i, answer)
+    cells =
+      "{Selection.all[i].name} {capacity} {answer.text(Int.max_value())} {answer.text(capacity)} "
+    row = "{lines[top + 3 + i].words().list().join(" ")} "
+    expect row.first_bytes(cells.size) == cells
+
+    if answer is :exactly(count) | :up_to(count) { total += min(count, Int(capacity)) }
+    if answer is :up_to(_) { prefix = "up to " }
+    if answer is :unknown { unknown += 1 }
+  }
+
+  totals = ["{prefix}{total}", "{prefix}{total}, plus 1 unknown selection", "unknown"]
+  expect lines[top + 5] == "Total to load: {totals[unknown]}"
+}
+
+pub fn Machine.has_unknown(self) -> Bool { @answer(0) is :unknown or @answer(1) is :unknown }
