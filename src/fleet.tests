@@ -1,4 +1,7 @@
 import ./audit { Counts, Lifetime }
+import ./machines { Machine }
+import ./records
+import ./report
 import ./samples { moment }
 
 fn read_on(machine: Str, day: Int, lifetimes: [(Str, Int)]) -> Audit {
@@ -55,4 +58,36 @@ test "reads with the same time give the same list in either order" {
   first = read_on("M1", 1, [("B", 1)])
   second = Audit { ..read_on("M1", 1, [("A", 1)]), location: "elsewhere" }
   expect lists_for([first, second], "", "") == lists_for([second, first], "", "")
+}
+
+fn report_on(machine: Machine) -> Text {
+  var fleet = Fleet.new()
+  for (file, _) in machine.records() {
+    for piece in records.split(file) {
+      if piece is :verified(record) { fleet.add(audit.parse(record)) }
+    }
+  }
+
+  lists = fleet.refill_lists(
+    capacities.parse("machine,selection,capacity\n{machine.slot_rows()}"),
+    fills.parse("machine,date,time\n{machine.fill_rows()}"),
+  )
+  report.text(lists, 0)
+}
+
+// Drawn steps seldom crowd around a fill, so this tries every way for a read to be kept, lost or
+// never taken at each of these times. The fill is at 00:15, so -16m is on the day before.
+test "every mix of kept and lost reads around a fill gives the right refill" {
+  has_time = each(false, true)
+  var machine = Machine("M1", [255, 4]), now = -35m
+  for at in [-16m, -15m, -5m, 0m, 5m, 15m, 16m] {
+    machine.run(at - now, [3, 1])
+    now = at
+    if at == 0m { machine.apply(:fill(has_time)) }
+    if each(false, true) { machine.apply(:read(each(:kept, :lost), :nothing, true)) }
+  }
+
+  machine.run(24h, [3, 1])
+  machine.apply(:read(:kept, :nothing, true))
+  machine.check(report_on(machine))
 }
