@@ -18,6 +18,13 @@ ListedTwice is Shown {
 
 // Returns each machine's slots, in the file's order.
 pub fn parse(text: Str) -> Map<Text, Map<Text, Slot>> {
+  // Each slot is filed under its own machine and selection.
+  claim if succeeds {
+    every machine, slots in result {
+      every selection, slot in slots { slot.machine == machine and slot.selection == selection }
+    }
+  }
+
   options = csv.RecordOptions { allow_missing: ["product"], trim_cells: true }
   var machines = Map<Text, Map<Text, Slot>>()
   var rows = csv.named_reader(text, ',')

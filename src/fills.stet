@@ -18,14 +18,20 @@ pub fn Fill.when(self) -> Text {
 // On the same day, a fill with a time is preferred to one without.
 fn Fill.rank(self) -> (Int, Int) { (@date.day_number(), @time?.ms_since_midnight() else -1) }
 
-// Returns each machine's latest fill.
-pub fn parse(text: Str) -> Map<Text, Fill> {
-  options = csv.RecordOptions { allow_missing: ["time"], trim_cells: true }
+spec fn is_no_later(a: Fill, b: Fill) -> Bool {
+  if a.date.day_number() != b.date.day_number() { return a.date.day_number() < b.date.day_number() }
+  some(early) = a.time else return true
+  b.time is some(late) and early.ms_since_midnight() <= late.ms_since_midnight()
+}
+
+fn latest_by_machine(log: [Fill]) -> Map<Text, Fill> {
+  claim every machine, fill in result { fill.machine == machine and log.has(fill) }
+  claim every fill in log {
+    result.get(fill.machine) is some(last) and is_no_later(fill, last)
+  }
+
   var latest = Map<Text, Fill>()
-  var rows = csv.named_reader(text, ',')
-  rows.rename_columns(name => name.trim().lower_ascii())
-  while rows.next() {
-    fill = rows.decode<Fill>(options)
+  for fill in log {
     if latest.get(fill.machine) is some(other) and other.rank() >= fill.rank() { continue }
     latest[fill.machine] = fill
   }
@@ -33,16 +39,74 @@ pub fn parse(text: Str) -> Map<Text, Fill> {
   latest
 }
 
+// Returns each machine's latest fill.
+pub fn parse(text: Str) -> Map<Text, Fill> {
+  options = csv.RecordOptions { allow_missing: ["time"], trim_cells: true }
+  var log = List<Fill>()
+  var rows = csv.named_reader(text, ',')
+  rows.rename_columns(name => name.trim().lower_ascii())
+  while rows.next() { log.push(rows.decode<Fill>(options)) }
+  latest_by_machine(log)
+}
+
+spec fn distance(a: Moment, b: Moment) -> Int {
+  max(a.micros() - b.micros(), b.micros() - a.micros())
+}
+
+// `read_at` is within 15 minutes of the fill, and no read is nearer, or as near and earlier.
+spec fn is_nearest(read_at: Moment, fill_at: Moment, read_times: [Moment]) -> Bool {
+  distance(read_at, fill_at) <= 15m.micros() and every other in read_times {
+    distance(read_at, fill_at) < distance(other, fill_at)
+      or (distance(read_at, fill_at) == distance(other, fill_at) and read_at <= other)
+  }
+}
+
 // A fill with no time takes in its whole day. One with a time takes the nearest read within the
 // leeway, and of two that are as near, the earlier, which errs toward loading more.
 pub fn Fill.visit(self, read_times: [Moment]) -> Visit {
+  // Reads are timed to the second.
+  claim if @time is none {
+    every read_at: Moment {
+      if read_at.micros() % 1_000_000 == 0 {
+        (result.from <= read_at <= result.to)
+          == (read_at.seconds().floor_div(86_400) == @date.day_number())
+      }
+    }
+  }
+
+  claim if @time is some(of_day) {
+    every read_at in read_times {
+      (result.from <= read_at <= result.to) == is_nearest(read_at, @date.at(of_day), read_times)
+    }
+  }
+
+  // A missing read that would have been chosen isn't taken for one before the fill, and no time
+  // that's more than 15 minutes away is taken for the fill's.
+  claim if @time is some(of_day) {
+    every missing_at: Moment {
+      if is_nearest(missing_at, @date.at(of_day), read_times) { missing_at >= result.from }
+    }
+  }
+
+  claim if @time is some(of_day) {
+    max(distance(result.from, @date.at(of_day)), distance(result.to, @date.at(of_day)))
+      <= 15m.micros()
+  }
+
   midnight = @date.start_of_day()
   of_day = @time else return Visit { from: midnight, to: midnight + 24h - 1s }
   at = @date.at(of_day)
   near = read_times.filter(read_at => at - leeway <= read_at <= at + leeway)
-  nearest = near.min_by(read_at => ((read_at - at).ms().abs(), read_at))
+  nearest = near.min_by(read_at => ((read_at - at).abs(), read_at))
     else return Visit { from: at - leeway, to: at + leeway }
 
   // The visit begins as early as a nearer read could have been, in case that one's file is missing.
   Visit { from: at - (nearest - at).abs(), to: nearest }
+}
+
+// Repeating a read, or changing the order of the reads, doesn't move the visit.
+pub proof fn repeats_and_order_are_ignored(fill: Fill, a: [Moment], b: [Moment]) {
+  require (every at in a { b.has(at) }), (every at in b { a.has(at) })
+
+  claim fill.visit(a) == fill.visit(b)
 }
