@@ -1,5 +1,5 @@
 // Gathers the reads of every machine, and makes a refill list for each.
-import ./audit { Audit, Count }
+import ./audit { Audit, Count, Counts }
 import ./capacities { Slot }
 import ./fills { Fill }
 import ./sales { Amount, Reading, Visit }
@@ -26,26 +26,107 @@ pub fn RefillList.is_complete(self) -> Bool {
   not @lines.is_empty() and @lines.all(line => line.refill is not :unknown(_))
 }
 
-// `location` and `selections` are what the machine had at `last_read_at`.
+spec fn is_reading_of(reading: Reading, audit: Audit, counts: Counts) -> Bool {
+  reading.at == audit.read_at
+    and reading.lifetime == counts.lifetime
+    and reading.previous_read_at == audit.previous_read_at
+    and reading.since_read == counts.since_read
+}
+
+spec fn comes_from(reading: Reading, selection: Str, audits: [Audit]) -> Bool {
+  any audit in audits {
+    any counts in audit.counts {
+      counts.selection == selection and is_reading_of(reading, audit, counts)
+    }
+  }
+}
+
+spec fn holds(readings: Map<Text, List<Reading>>, audit: Audit, counts: Counts) -> Bool {
+  readings.get(counts.selection) is some(own)
+    and any reading in own { is_reading_of(reading, audit, counts) }
+}
+
+// One machine's reads.
 type History {
+  audits: ProofOnly<List<Audit>> = proof_only([]),
   read_times: List<Moment> = [],
   readings: Map<Text, List<Reading>> = Map(),
   last_read_at: Moment? = none,
   location: Text = "",
   selections: Set<Text> = Set(),
 }
+  // It has the time of each read, and each selection's own readings, and no others.
+  claim every at in @read_times {
+    any audit in @audits { audit.read_at == at }
+  }
+  claim every audit in @audits { @read_times.has(audit.read_at) }
+  claim every selection, own in @readings {
+    own.size > 0 and every reading in own { comes_from(reading, selection, @audits) }
+  }
+  claim every audit in @audits {
+    every counts in audit.counts { holds(@readings, audit, counts) }
+  }
 
-pub type Fleet { histories: Map<Text, History> }
+  // `location` and `selections` come from the reads at `last_read_at`, which are the latest.
+  claim every audit in @audits { @last_read_at is some(last) and audit.read_at <= last }
+  claim if @last_read_at is some(last) {
+    any audit in @audits { audit.read_at == last and audit.location == @location }
+  } else {
+    @location == ""
+  }
+  claim every audit in @audits {
+    if audit.read_at == @last_read_at {
+      audit.location <= @location and every name in audit.selections { @selections.has(name) }
+    }
+  }
+  claim every name in @selections {
+    any audit in @audits {
+      audit.read_at == @last_read_at and audit.selections.has(name)
+    }
+  }
 
-pub fn Fleet.new() -> Fleet { Fleet { histories: Map() } }
+// `audits` is every read that has been added. Each is in its own machine's history, and no other.
+pub type Fleet {
+  pub readonly audits: ProofOnly<List<Audit>> = proof_only([]),
+  histories: Map<Text, History>,
+}
+  claim every audit in @audits {
+    @histories.get(audit.machine) is some(history) and history.audits.has(audit)
+  }
+  claim every machine, history in @histories {
+    history.audits.size > 0
+      and every audit in history.audits { audit.machine == machine and @audits.has(audit) }
+  }
+
+pub fn Fleet.new() -> Fleet {
+  claim result.audits.is_empty()
+
+  Fleet { histories: Map() }
+}
 
 pub fn Fleet.add(edit self, audit: Audit) {
+  claim @audits == old @audits + [audit]
+
   @histories.get_or_insert(audit.machine, History {}).add(audit)
+  @audits = proof_only(@audits + [audit])
 }
 
 fn History.add(edit self, audit: Audit) {
+  claim @audits == old @audits + [audit]
+
+  @audits = proof_only(@audits + [audit])
   @read_times.push(audit.read_at)
-  for counts in audit.counts {
+  for done, counts in audit.counts {
+    invariant every selection, own in @readings {
+      own.size > 0 and every reading in own { comes_from(reading, selection, @audits) }
+    }
+
+    invariant every earlier in old @audits {
+      every each_counts in earlier.counts { holds(@readings, earlier, each_counts) }
+    }
+
+    invariant every i in 0..done { holds(@readings, audit, audit.counts[i]) }
+
     reading = Reading {
       at: audit.read_at,
       lifetime: counts.lifetime,
