@@ -149,7 +149,20 @@ fn History.add(edit self, audit: Audit) {
   @selections.extend(audit.selections)
 }
 
+// The sales come from the selection's own readings, and are unknown if the latest read lacks it.
+spec fn History.has_sold(self, sold: Amount, selection: Str, visit: Visit?) -> Bool {
+  if @last_read_at is none { return sold == :unknown(:never_read) }
+  since = visit else return sold == :unknown(:never_filled)
+  if @readings.get(selection) is some(own) and any reading in own { reading.at == @last_read_at } {
+    sold == sales.sold_since(since, own)
+  } else {
+    sold == :unknown(:not_counted)
+  }
+}
+
 fn History.sold(self, selection: Str, visit: Visit?) -> Amount {
+  claim @has_sold(result, selection, visit)
+
   last_read_at = @last_read_at else return :unknown(:never_read)
   since = visit else return :unknown(:never_filled)
   readings = @readings.get(selection) else return :unknown(:not_counted)
@@ -160,52 +173,111 @@ fn History.sold(self, selection: Str, visit: Visit?) -> Amount {
 }
 
 // The names in the operator's own order, and then the others, sorted.
-fn listed_first(listed: [Text], others: [Text]) -> List<Text> {
+fn listed_first(listed: [Text], others: Set<Text>) -> List<Text> {
+  claim every name: Text { result.has(name) == (listed.has(name) or others.has(name)) }
+  claim result.all_distinct(name => name)
+
   var names = Set.of(listed)
-  names.extend(others.sorted())
+  names.extend(others.keys().sorted())
   names.keys()
 }
 
-fn History.lines(self, slots: Map<Text, Slot>, visit: Visit?) -> List<Line> {
-  listed_first(slots.keys(), @selections.keys()).map(selection => {
-    slot = slots.get(selection)
-    sold = @sold(selection, visit)
-    capacity = slot?.capacity
-    refill = sales.refill(sold, capacity)
-    has_higher_older_count =
-      @readings.get(selection) is some(readings) and sales.has_higher_older_count(readings)
-    Line {
-      selection,
-      product: slot?.product else "",
-      capacity,
-      sold,
-      refill,
-      has_higher_older_count,
-    }
-  })
+spec fn History.has_line(self, line: Line, slots: Map<Text, Slot>, visit: Visit?) -> Bool {
+  line.capacity == slots.get(line.selection)?.capacity
+    and line.product == (slots.get(line.selection)?.product else "")
+    and @has_sold(line.sold, line.selection, visit)
+    and line.refill == sales.refill(line.sold, line.capacity)
+    and line.has_higher_older_count
+      == (@readings.get(line.selection) is some(own) and sales.has_higher_older_count(own))
+}
+
+fn History.line(self, selection: Str, slots: Map<Text, Slot>, visit: Visit?) -> Line {
+  claim result.selection == selection and @has_line(result, slots, visit)
+
+  slot = slots.get(selection)
+  sold = @sold(selection, visit)
+  capacity = slot?.capacity
+  refill = sales.refill(sold, capacity)
+  has_higher_older_count =
+    @readings.get(selection) is some(readings) and sales.has_higher_older_count(readings)
+  Line { selection, product: slot?.product else "", capacity, sold, refill, has_higher_older_count }
+}
+
+// There's one line for each selection that has a slot or is in the latest read.
+spec fn History.has_list(self, list: RefillList, slots: Map<Text, Slot>) -> Bool {
+  visit = list.fill?.visit(@read_times)
+  list.location == @location
+    and list.last_read_at == @last_read_at
+    and list.was_last_read_at_fill
+      == (visit is some(span) and @last_read_at is some(at) and span.from <= at <= span.to)
+    and list.lines.map(line => line.selection) == listed_first(slots.keys(), @selections)
+    and every line in list.lines { @has_line(line, slots, visit) }
+}
+
+fn History.list(self, machine: Str, slots: Map<Text, Slot>, fill: Fill?) -> RefillList {
+  claim result.machine == machine and result.fill == fill and @has_list(result, slots)
+
+  visit = fill?.visit(@read_times)
+  selections = listed_first(slots.keys(), @selections)
+  RefillList {
+    machine,
+    location: @location,
+    fill,
+    last_read_at: @last_read_at,
+    was_last_read_at_fill: visit is some(span)
+      and @last_read_at is some(at)
+      and span.from <= at <= span.to,
+    lines: selections.map(selection => @line(selection, slots, visit)),
+  }
 }
 
 // Every machine that's named anywhere gets a list, so a mistyped serial number shows up.
+fn Fleet.machines(
+  self,
+  slots: Map<Text, Map<Text, Slot>>,
+  last_fills: Map<Text, Fill>,
+) -> List<Text> {
+  claim every machine: Text {
+    result.has(machine)
+      == (slots.has(machine)
+        or last_fills.has(machine)
+        or any audit in @audits { audit.machine == machine })
+  }
+
+  claim result.all_distinct(machine => machine)
+
+  listed_first(slots.keys(), Set.of(@histories.keys() + last_fills.keys()))
+}
+
 pub fn Fleet.refill_lists(
   self,
   slots: Map<Text, Map<Text, Slot>>,
   last_fills: Map<Text, Fill>,
 ) -> List<RefillList> {
+  claim result.map(list => list.machine) == @machines(slots, last_fills)
+
+  // Each list is made from its own machine's reads, fill and slots.
+  claim every list in result {
+    list.fill == last_fills.get(list.machine)
+      and (@histories.get(list.machine) else History {}).has_list(
+        list,
+        slots.get(list.machine) else Map(),
+      )
+  }
+
+  // No line says to load more than that machine's slot for that selection holds.
+  claim every list in result {
+    every line in list.lines {
+      if line.refill is :exactly(load) | :at_most(load) {
+        slots.get(list.machine)?.get(line.selection) is some(slot) and 0 <= load <= slot.capacity
+      }
+    }
+  }
+
   no_history = History {}
   no_slots = Map<Text, Slot>()
-  listed_first(slots.keys(), @histories.keys() + last_fills.keys()).map(machine => {
+  @machines(slots, last_fills).map(machine => {
     history = @histories.get(machine) else no_history
-    fill = last_fills.get(machine)
-    visit = fill?.visit(history.read_times)
-    RefillList {
-      machine,
-      location: history.location,
-      fill,
-      last_read_at: history.last_read_at,
-      was_last_read_at_fill: visit is some(span)
-        and history.last_read_at is some(at)
-        and span.from <= at <= span.to,
-      lines: history.lines(slots.get(machine) else no_slots, visit),
-    }
+    history.list(machine, slots.get(machine) else no_slots, last_fills.get(machine))
   })
 }
