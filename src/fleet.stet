@@ -1,4 +1,6 @@
 // Gathers the reads of every machine, and makes a refill list for each.
+part fleet_order
+
 import ./audit { Audit, Count, Counts }
 import ./capacities { Slot }
 import ./fills { Fill }
@@ -245,8 +247,13 @@ fn Fleet.machines(
   }
 
   claim result.all_distinct(machine => machine)
+  claim result == listed_first(slots.keys(), @read_or_filled(last_fills))
 
-  listed_first(slots.keys(), Set.of(@histories.keys() + last_fills.keys()))
+  listed_first(slots.keys(), @read_or_filled(last_fills))
+}
+
+fn Fleet.read_or_filled(self, last_fills: Map<Text, Fill>) -> Set<Text> {
+  Set.of(@histories.keys() + last_fills.keys())
 }
 
 pub fn Fleet.refill_lists(
@@ -274,10 +281,17 @@ pub fn Fleet.refill_lists(
     }
   }
 
+  @machines(slots, last_fills).map(machine => @list(machine, slots, last_fills))
+}
+
+fn Fleet.list(
+  self,
+  machine: Str,
+  slots: Map<Text, Map<Text, Slot>>,
+  last_fills: Map<Text, Fill>,
+) -> RefillList {
   no_history = History {}
   no_slots = Map<Text, Slot>()
-  @machines(slots, last_fills).map(machine => {
-    history = @histories.get(machine) else no_history
-    history.list(machine, slots.get(machine) else no_slots, last_fills.get(machine))
-  })
+  history = @histories.get(machine) else no_history
+  history.list(machine, slots.get(machine) else no_slots, last_fills.get(machine))
 }

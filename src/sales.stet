@@ -355,6 +355,12 @@ pub fn sold_since(visit: Visit, readings: [Reading]) -> Amount {
 // A drop before the fill doesn't spoil the refill. But it looks just the same if the machine's
 // clock was set back, and the read with the higher count is really the newest.
 pub fn has_higher_older_count(readings: [Reading]) -> Bool {
+  claim result == any older in readings {
+    every last in readings {
+      not is_latest(last, readings) or last.lifetime < older.lifetime
+    }
+  }
+
   latest = readings.max_by(reading => (reading.at, Int(reading.lifetime))) else return false
   readings.any(reading => reading.lifetime > latest.lifetime)
 }

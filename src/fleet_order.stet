@@ -1,0 +1,117 @@
+// Proves that repeating whole records, or changing their order, leaves the refill lists as they
+// were.
+part of fleet
+
+spec fn same_audits(a: [Audit], b: [Audit]) -> Bool {
+  (every audit in a { b.has(audit) }) and (every audit in b { a.has(audit) })
+}
+
+proof fn same_names_are_listed_alike(listed: [Text], a: Set<Text>, b: Set<Text>) {
+  require every name: Text { a.has(name) == b.has(name) }
+
+  claim listed_first(listed, a) == listed_first(listed, b)
+
+  same_members_sorted(a.keys().sorted(), b.keys().sorted(), (x, y) => x < y)
+}
+
+proof fn readings_are_shared(a: History, b: History, selection: Text) {
+  require same_audits(a.audits, b.audits)
+
+  claim if a.readings.get(selection) is some(own) {
+    b.readings.get(selection) is some(others) and every reading in own { others.has(reading) }
+  }
+}
+
+proof fn same_audits_give_the_same_line(
+  a: History,
+  b: History,
+  selection: Text,
+  slots: Map<Text, Slot>,
+  visit: Visit?,
+) {
+  require same_audits(a.audits, b.audits)
+
+  claim a.line(selection, slots, visit) == b.line(selection, slots, visit)
+
+  prove a.last_read_at == b.last_read_at
+
+  readings_are_shared(a, b, selection)
+  readings_are_shared(b, a, selection)
+  if a.readings.get(selection) is some(left) and b.readings.get(selection) is some(right) {
+    prove sales.has_higher_older_count(left) == sales.has_higher_older_count(right)
+    if visit is some(since) { sales.repeats_and_order_are_ignored(since, left, right) }
+  }
+}
+
+proof fn same_audits_give_the_same_list(
+  a: History,
+  b: History,
+  machine: Text,
+  slots: Map<Text, Slot>,
+  fill: Fill?,
+) {
+  require same_audits(a.audits, b.audits)
+
+  claim a.list(machine, slots, fill) == b.list(machine, slots, fill)
+
+  prove a.last_read_at == b.last_read_at
+  prove a.location == b.location
+
+  if fill is some(last) {
+    fills.repeats_and_order_are_ignored(last, a.read_times, b.read_times)
+  }
+
+  same_names_are_listed_alike(slots.keys(), a.selections, b.selections)
+  visit = fill?.visit(a.read_times)
+  prove every selection in listed_first(slots.keys(), a.selections) {
+    a.line(selection, slots, visit) == b.line(selection, slots, visit)
+  } by {
+    same_audits_give_the_same_line(a, b, selection, slots, visit)
+  }
+}
+
+proof fn each_machine_gets_the_same_list(
+  a: Fleet,
+  b: Fleet,
+  machine: Text,
+  slots: Map<Text, Map<Text, Slot>>,
+  last_fills: Map<Text, Fill>,
+) {
+  require same_audits(a.audits, b.audits)
+
+  claim a.list(machine, slots, last_fills) == b.list(machine, slots, last_fills)
+
+  prove a.histories.has(machine) == b.histories.has(machine)
+
+  if a.histories.get(machine) is some(left) and b.histories.get(machine) is some(right) {
+    prove every audit in left.audits { right.audits.has(audit) }
+    prove every audit in right.audits { left.audits.has(audit) }
+    own_slots = slots.get(machine) else Map()
+    same_audits_give_the_same_list(left, right, machine, own_slots, last_fills.get(machine))
+  }
+}
+
+pub proof fn repeats_and_order_are_ignored(
+  a: Fleet,
+  b: Fleet,
+  slots: Map<Text, Map<Text, Slot>>,
+  last_fills: Map<Text, Fill>,
+) {
+  require same_audits(a.audits, b.audits)
+
+  claim a.refill_lists(slots, last_fills) == b.refill_lists(slots, last_fills)
+
+  prove every machine: Text { a.histories.has(machine) == b.histories.has(machine) }
+
+  same_names_are_listed_alike(
+    slots.keys(),
+    a.read_or_filled(last_fills),
+    b.read_or_filled(last_fills),
+  )
+  prove a.machines(slots, last_fills) == b.machines(slots, last_fills)
+  prove every machine in a.machines(slots, last_fills) {
+    a.list(machine, slots, last_fills) == b.list(machine, slots, last_fills)
+  } by {
+    each_machine_gets_the_same_list(a, b, machine, slots, last_fills)
+  }
+}
