@@ -55,6 +55,53 @@ test "changed line ends fail the checksum, with a hint" {
   expect outline(sample().replace("\r", ""))[0].ends_with("(were its CR LF line ends changed?)")
 }
 
+test "a record whose lines end in a bare CR is reported, even beside a good one" {
+  expect outline(sample() + sample().replace("\n", ""))
+    == ["record at 2", "left out line 9: not inside a record"]
+}
+
+table Segment | text: Str {
+  start       | "ST*001*0001"
+  counts      | "PA2*1"
+  bad_sum     | "G85*XYZW"
+  envelope    | "DXE*1*1"
+  blank       | " "
+}
+
+type Part = whole_record | loose(Segment)
+
+test "each line is verified or reported once, however the records are broken up" (
+  parts: List<Part>,
+) {
+  var file = "", good = List<Int>(), loose = List<Int>()
+  for part in parts {
+    line = file.count("\n") + 1
+    match part {
+      :whole_record => {
+        good.push(line + 1)
+        file.add(sample())
+      }
+      :loose(segment) => {
+        if segment is not :envelope | :blank { loose.push(line) }
+        file.add("{segment.text}\r\n")
+      }
+    }
+  }
+
+  var verified = List<Int>(), reported = List<Int>()
+  lines = file.lines()
+  for piece in split(file) {
+    match piece {
+      :verified(record) => verified.push(record.line)
+      :damaged(damage) => for line in damage.first_line..=damage.last_line {
+        if not lines[line - 1].is_blank() { reported.push(line) }
+      }
+    }
+  }
+
+  expect verified == good and reported == loose
+}
+
 test "any change to one byte of a record is reported, and nothing in it is verified" {
   file = sample()
   start = file.find_bytes("ST*") else panic("it has a record")
