@@ -74,6 +74,20 @@ fn parse_name(name: [u8], line: Int) -> Text {
 // PA201 is the number of paid vends in the machine's life, and PA203 the number since the last
 // reset. PA202 and PA204 are their values in money.
 fn parse_counts(selection: Str, segment: [u8], line: Int) -> Counts? {
+  // Each counter comes from its own field, and neither stands in for the other.
+  claim if succeeds and result is some(counts) {
+    counts.selection == selection
+      and field(segment, 1).parse_digits(10) is some(number)
+      and number == Int(counts.lifetime)
+      and if counts.since_read is some(since_read) {
+        field(segment, 3).parse_digits(10) is some(other) and other == Int(since_read)
+      } else {
+        field(segment, 3).is_empty()
+      }
+  }
+
+  claim if succeeds { (result is none) == field(segment, 1).is_empty() }
+
   lifetime = parse_count(field(segment, 1), line)
   since_read = parse_count(field(segment, 3), line)
   Counts {

@@ -8,8 +8,11 @@ import ./audit
 import ./capacities
 import ./fills
 import ./fleet { Fleet }
-import ./records
+import ./records { Piece }
 import ./report
+
+// There's no way into a refill list that goes around the checksum.
+claim never uses Fleet.add except [add_pieces]
 
 // The exit codes.
 const needs_attention: u8 = 1
@@ -35,23 +38,49 @@ fn read_table<T: Owned, E: Shown>(file: cli.File, parse: fn(Str) -> T fails E) -
   parse(text) catch e { fail BadTable { message: "{file.text()}: {e}" } }
 }
 
-// Adds the file's good records, and returns its problems, each with its location.
-fn add_audit_file(edit machines: Fleet, file: cli.File) -> List<Text> {
-  contents = io.read(file.path()) catch e { return [e.unquoted()] }
-  pieces = records.split(contents)
-  if pieces.is_empty() { return ["{file.text()}: it holds no records"] }
+fn located(file_name: Str, line: Int, message: Str) -> Text { "{file_name}:{line}: {message}" }
+
+// Adds the good records, and returns a problem for each of the other pieces, with its location.
+fn add_pieces(edit machines: Fleet, file_name: Str, pieces: [Piece]) -> List<Text> {
+  // Only a verified record adds a read, and every one that can be read does.
+  claim every read in machines.audits {
+    (old machines.audits).has(read) or any piece in pieces {
+      piece is :verified(record) and audit.parse(record) returns found and found == read
+    }
+  }
+
+  claim every piece in pieces {
+    if piece is :verified(record) and audit.parse(record) returns read { machines.audits.has(read) }
+  }
+
+  claim (old machines.audits).is_prefix_of(machines.audits)
+
+  // Nothing is left out without a word.
+  claim machines.audits.size + result.size == old machines.audits.size + pieces.size
+  claim every piece in pieces {
+    if piece is :damaged(damage) {
+      result.has(located(file_name, damage.first_line, damage.message()))
+    }
+  }
 
   var problems = List<Text>()
   for piece in pieces {
     match piece {
-      :damaged(damage) => problems.push("{file.text()}:{damage.first_line}: {damage.message()}")
+      :damaged(damage) => problems.push(located(file_name, damage.first_line, damage.message()))
       :verified(record) => machines.add(audit.parse(record)) catch e {
-        problems.push("{file.text()}:{e.line}: left out the record: {e.problem.message}")
+        problems.push(located(file_name, e.line, "left out the record: {e.problem.message}"))
       }
     }
   }
 
   problems
+}
+
+fn add_audit_file(edit machines: Fleet, file: cli.File) -> List<Text> {
+  contents = io.read(file.path()) catch e { return [e.unquoted()] }
+  pieces = records.split(contents)
+  if pieces.is_empty() { return ["{file.text()}: it holds no records"] }
+  add_pieces(edit machines, file.text(), pieces)
 }
 
 fn complain(message: Str) {

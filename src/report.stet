@@ -6,6 +6,9 @@ import ./fleet { Line, RefillList }
 import ./sales { Amount }
 
 fn amount_text(amount: Amount) -> Text {
+  // An unknown amount never looks like a number.
+  claim (result == "unknown") == (amount is :unknown(_))
+
   match amount {
     :exactly(count) => "{count}"
     :at_most(count) => "up to {count}"
