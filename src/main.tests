@@ -139,6 +139,34 @@ test "losing the read nearest to a fill with a time loses no sales" with scenari
   })
 }
 
+test "a refill with nothing to go on needs attention, and is never zero" with scenarios {
+  with_tool(() => {
+    write_file("slots", "machine,selection,capacity\nM1,10,20\n")
+    write_file("fills", "machine,date\nM1,2027-01-01\nM2,2027-01-01\n")
+    write_file("second", read_after("270101*0900", "270101*2300", "106"))
+    expect refill("second") == CommandResult {
+      exit_code: 1,
+      stdout: """
+        Machine M1
+        Filled 2027-01-01, last read 2027-01-01 23:00:00 (at the fill, so later sales are missing)
+        Selection  Product  Capacity     Sold   Refill  Note
+        10                        20  unknown  unknown  the first read at the fill is missing
+        Total to load: unknown
+
+        Machine M2
+        Filled 2027-01-01, no usable read
+        No selections are known.
+
+        """,
+    }
+
+    // M2 alone is enough for the exit code.
+    write_file("first", read_after("*", "270101*0900", "100"))
+    outcome = refill("first second")
+    expect outcome.exit_code == 1 and outcome.stdout.contains("Total to load: up to 6\n")
+  })
+}
+
 test "files that can't be used are reported, and the rest still count" with scenarios {
   with_tool(() => {
     write_file("odd", dex("ID1*M1\nPA1*10\nPA2*many"))
