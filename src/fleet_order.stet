@@ -55,7 +55,6 @@ proof fn same_audits_give_the_same_list(
   claim a.list(machine, slots, fill) == b.list(machine, slots, fill)
 
   prove a.last_read_at == b.last_read_at
-  prove a.location == b.location
 
   if fill is some(last) {
     fills.repeats_and_order_are_ignored(last, a.read_times, b.read_times)
