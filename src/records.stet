@@ -71,8 +71,7 @@ fn abandon(pending: Pending, last_line: Int) -> Damage? {
 
 // Records whose line ends were changed to a bare CR are all on one line, which begins like an
 // envelope but mustn't be passed over as one.
-fn is_envelope(segment: [u8]) -> Bool {
-  name = field(segment, 0)
+fn is_envelope(name: [u8], segment: [u8]) -> Bool {
   (name == "SE" or name == "DXS" or name == "DXE") and not segment.trim_chars(padding).has('\r')
 }
 
@@ -91,7 +90,7 @@ pub fn split(file: [u8]) -> List<Piece> {
     if name == "G85" and pending is :record(first_line, start) {
       pieces.push(verify(text[start..offset], parse_checksum(field(segment, 1)), first_line, line))
       pending = :nothing
-    } else if name == "ST" or is_envelope(segment) {
+    } else if name == "ST" or is_envelope(name, segment) {
       if abandon(pending, last_line) is some(damage) { pieces.push(:damaged(damage)) }
       pending = if name == "ST" { :record(line, offset) } else { :nothing }
     } else if pending is :nothing {
