@@ -298,6 +298,17 @@ pub fn sold_since(visit: Visit, readings: [Reading]) -> Amount {
     }
   }
 
+  // Even then, it's no more than the sales since the first of them.
+  claim if result is :at_most(sold) and has_first_read(visit, readings) {
+    every first in readings {
+      every last in readings {
+        if is_first(first, visit, readings) and is_latest(last, readings) {
+          sold == Int(last.lifetime) - Int(first.lifetime)
+        }
+      }
+    }
+  }
+
   // Without the first read at the fill, "up to" is the latest count less the best lower limit.
   claim if result is :at_most(sold) and not has_first_read(visit, readings) {
     every last in readings {
@@ -318,7 +329,11 @@ pub fn sold_since(visit: Visit, readings: [Reading]) -> Amount {
   claim if result is :unknown(doubt) {
     match doubt {
       :went_backward => not never_drops(readings)
-      :reads_disagree => not ties_agree(readings)
+      :reads_disagree => any a in readings {
+        any b in readings {
+          matters(a, visit, readings) and a.at == b.at and a.lifetime != b.lifetime
+        }
+      }
       :no_read_since_fill => every reading in readings { reading.at < visit.from }
       :no_read_by_fill | :first_read_missing => not has_first_read(visit, readings)
         and (doubt == :no_read_by_fill) == (every reading in readings { reading.at > visit.to })
