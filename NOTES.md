@@ -1,6 +1,12 @@
 # Notes
 
 ## Open questions
+- **What if a read at the fill is missing, and no record that's here names it?** That happens when
+  two in a row are lost, or the machine leaves out EA305 and EA306. If a later read was also at the
+  fill (the same day, or within 15 minutes of a fill with a time), it passes for the missing one,
+  and the sales between the two are left out, against rule 2. The fields that are read can't tell
+  this from a fill with one read. Giving each fill a time narrows it to 15 minutes. Should the
+  machine's count of reads (EA301) be used to find such gaps?
 - **Does a lifetime count that went backward before the last fill still make the refill unknown?**
   Taken as no. A drop counts from the read that the refill is measured from. Otherwise one replaced
   control board would leave a machine unknown for as long as its old files are kept.
@@ -33,6 +39,7 @@
   as having no read. So a drop counts from the last read before the fill. For a fill with a time, the
   missing read has to be at least as near to it.
 - A missing count is worked back only from the first read that's here from the fill on.
+- A missing read that's later than the one measured from doesn't turn an exact number into "up to".
 - If the latest read is the one at the fill, the refill is 0, and the heading warns that later sales
   are missing. If it's from before the fill, the refill is unknown.
 - If a read from before the fill has a higher count than the latest, the refill stands, with a note
