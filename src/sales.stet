@@ -259,6 +259,59 @@ spec fn lower_limit(reading: Reading, visit: Visit, readings: [Reading]) -> Int?
   if is_lowest { count } else { none }
 }
 
+// Ties `missing_count` to the code, which keeps the proof of "up to" short.
+proof fn worked_back_count_is_the_lowest(
+  visit: Visit,
+  readings: [Reading],
+  start: Moment?,
+  relevant: [Reading],
+) {
+  require start == start_time(visit, readings)
+  require relevant == readings_from(start else visit.from, readings)
+
+  claim if not has_first_read(visit, readings)
+      and count_worked_back(visit, start, relevant) is some(count) {
+    any reading in readings { lower_limit(reading, visit, readings) == Int(count) }
+  }
+
+  claim if not has_first_read(visit, readings) {
+    every reading in readings {
+      if missing_count(reading, visit, readings) is some(other) {
+        count_worked_back(visit, start, relevant) is some(count) and Int(count) <= other
+      }
+    }
+  }
+
+  if has_first_read(visit, readings) { return }
+
+  // The code and the claims agree on which readings come first, and on what each works back to.
+  prove every reading in readings {
+    is_first(reading, visit, readings)
+      == (relevant.has(reading) and is_first(reading, visit, relevant))
+  }
+
+  prove every reading in readings {
+    if is_first(reading, visit, readings) {
+      missing_count(reading, visit, readings)
+        == count_at_missing_read(reading, visit, start).map(count => Int(count))
+    }
+  }
+
+  if count_worked_back(visit, start, relevant) is some(count) {
+    // One reading gives the count, and none gives a lower one.
+    prove any reading in readings { missing_count(reading, visit, readings) == Int(count) }
+    prove every reading in readings {
+      if missing_count(reading, visit, readings) is some(other) { Int(count) <= other }
+    }
+
+    prove every reading in readings {
+      if missing_count(reading, visit, readings) == Int(count) {
+        lower_limit(reading, visit, readings) == Int(count)
+      }
+    }
+  }
+}
+
 pub fn sold_since(visit: Visit, readings: [Reading]) -> Amount {
   // No sale between a read at the fill and the latest read is lost or counted twice.
   claim every first in readings {
@@ -364,6 +417,7 @@ pub fn sold_since(visit: Visit, readings: [Reading]) -> Amount {
   start = start_time(visit, readings)
   relevant = readings_from(start else visit.from, readings)
   if doubt_about(relevant) is some(doubt) { return :unknown(doubt) }
+  proof worked_back_count_is_the_lowest(visit, readings, start, relevant)
   measure(visit, start, relevant)
 }
 
