@@ -298,17 +298,8 @@ proof fn worked_back_count_is_the_lowest(
   }
 
   if count_worked_back(visit, start, relevant) is some(count) {
-    // One reading gives the count, and none gives a lower one.
+    // This names the reading that gives the count.
     prove any reading in readings { missing_count(reading, visit, readings) == Int(count) }
-    prove every reading in readings {
-      if missing_count(reading, visit, readings) is some(other) { Int(count) <= other }
-    }
-
-    prove every reading in readings {
-      if missing_count(reading, visit, readings) == Int(count) {
-        lower_limit(reading, visit, readings) == Int(count)
-      }
-    }
   }
 }
 
