@@ -106,7 +106,9 @@ pub fn Machine.records(self) -> List<(Text, Bool)> {
     record = read.record(@serial)
     if read.fate is :kept | :repeated { records.push((record, false)) }
     if read.fate is :repeated { records.insert(0, (record, false)) }
-    if read.fate is :damaged { records.push((record.replace("PA2*", "PA2*9"), true)) }
+
+    // The checksum always catches a change to one byte. Wider damage passes once in 65,536 times.
+    if read.fate is :damaged { records.push((record.replace("*cola", "*colt"), true)) }
   }
 
   records
