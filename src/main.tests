@@ -139,6 +139,27 @@ test "losing the read nearest to a fill with a time loses no sales" with scenari
   })
 }
 
+test "a read that names a later one as its previous isn't taken for an old one" with scenarios {
+  with_tool(() => {
+    write_file("slots", "machine,selection,capacity\nM1,10,20\n")
+    write_file("1", read_after("261228*0900", "270101*0900", "100**7"))
+    write_file("2", read_after("270101*0900", "270103*0900", "104**4"))
+    write_file("3", read_after("270103*0900", "270105*0900", "109**5"))
+
+    // The clock was set to the wrong year. The count has either gone backward or gone on.
+    for counters in ["2**2", "115**6"] {
+      write_file("4", read_after("270105*0900", "260108*0900", counters))
+      for files in ["1 2 3 4", "1 2 4"] {
+        outcome = refill(files)
+        expect outcome.stdout.ends_with(
+          "unknown  the clock was set back since the fill\nTotal to load: unknown\n"
+        )
+        expect outcome.exit_code == 1
+      }
+    }
+  })
+}
+
 test "a refill with nothing to go on needs attention, and is never zero" with scenarios {
   with_tool(() => {
     write_file("slots", "machine,selection,capacity\nM1,10,20\n")
