@@ -328,6 +328,18 @@ pub fn sold_since(visit: Visit, readings: [Reading]) -> Amount {
     }
   }
 
+  // A read comes after the one that it names, whatever their dates say. So a number hides no drop
+  // between the two, and no sale.
+  claim if result is :exactly(sold) | :at_most(sold) {
+    every named in readings {
+      every next in readings {
+        if named.at >= visit.from and next.previous_read_at == named.at {
+          0 <= Int(next.lifetime) - Int(named.lifetime) <= sold
+        }
+      }
+    }
+  }
+
   // Only the first read at the fill makes the number exact.
   claim if result is :exactly(_) { has_first_read(visit, readings) }
 
