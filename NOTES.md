@@ -42,8 +42,11 @@
 - A missing read that's later than the one measured from doesn't turn an exact number into "up to".
 - If the latest read is the one at the fill, the refill is 0, and the heading warns that later sales
   are missing. If it's from before the fill, the refill is unknown.
-- If a read from before the fill has a higher count than the latest, the refill stands, with a note
-  to check the machine's clock.
+- If a read is dated before the fill but names one from the fill on as its previous, the clock was
+  set back, and the refill is unknown until that record is taken out. So it is if a read names a
+  later one from the fill on that has a higher count.
+- If any other read from before the fill has a higher count than the latest, the refill stands, with
+  a note to check the machine's clock.
 - A record with no checksum is left out and reported, and so are lines outside any record, and a
   record whose checksum is good but whose serial number, time or counts can't be read.
 - An audit file that can't be read is reported, and the others still count.

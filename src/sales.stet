@@ -18,6 +18,7 @@ pub data Visit { from: Moment, to: Moment } where from <= to
 pub table Doubt      | message: Str {
   went_backward      | "the lifetime count went backward"
   reads_disagree     | "two reads with the same time disagree"
+  clock_set_back     | "the clock was set back since the fill"
   no_read_since_fill | "no read since the fill"
   no_read_by_fill    | "no read at or before the fill"
   first_read_missing | "the first read at the fill is missing"
@@ -169,6 +170,17 @@ fn doubt_about(readings: [Reading]) -> Doubt? {
   none
 }
 
+// A read that names one from the fill on came after it. If its own date is before the fill, or is
+// early enough to hide a drop, the reads can't be measured by their dates.
+fn has_misdated_read(visit: Visit, readings: [Reading]) -> Bool {
+  readings.any(reading => {
+    named_at = reading.previous_read_at else return false
+    if named_at < visit.from or named_at <= reading.at { return false }
+    reading.at < visit.from
+      or readings.any(named => named.at == named_at and named.lifetime > reading.lifetime)
+  })
+}
+
 // The readings with the earliest time from the fill on.
 fn first_readings(visit: Visit, readings: [Reading]) -> List<Reading> {
   claim every reading in result { readings.has(reading) and is_first(reading, visit, readings) }
@@ -312,7 +324,7 @@ pub fn sold_since(visit: Visit, readings: [Reading]) -> Amount {
           :exactly(sold) => sold == Int(last.lifetime) - Int(first.lifetime)
           :at_most(sold) => sold >= Int(last.lifetime) - Int(first.lifetime)
           :unknown(:first_read_missing) => not has_first_read(visit, readings)
-          :unknown(doubt) => doubt is :went_backward | :reads_disagree
+          :unknown(doubt) => doubt is :went_backward | :reads_disagree | :clock_set_back
         }
       }
     }
@@ -390,6 +402,9 @@ pub fn sold_since(visit: Visit, readings: [Reading]) -> Amount {
           matters(a, visit, readings) and a.at == b.at and a.lifetime != b.lifetime
         }
       }
+      :clock_set_back => any reading in readings {
+        reading.previous_read_at is some(at) and at >= visit.from and at > reading.at
+      }
       :no_read_since_fill => every reading in readings { reading.at < visit.from }
       :no_read_by_fill | :first_read_missing => not has_first_read(visit, readings)
         and (doubt == :no_read_by_fill) == (every reading in readings { reading.at > visit.to })
@@ -420,12 +435,13 @@ pub fn sold_since(visit: Visit, readings: [Reading]) -> Amount {
   start = start_time(visit, readings)
   relevant = readings_from(start else visit.from, readings)
   if doubt_about(relevant) is some(doubt) { return :unknown(doubt) }
+  if has_misdated_read(visit, readings) { return :unknown(:clock_set_back) }
   proof worked_back_count_is_the_lowest(visit, readings, start, relevant)
   measure(visit, start, relevant)
 }
 
-// A drop before the fill doesn't spoil the refill. But it looks just the same if the machine's
-// clock was set back, and the read with the higher count is really the newest.
+// A drop before the fill doesn't spoil the refill. But if no read names another, it looks just the
+// same when the clock was set back, and the read with the higher count is really the newest.
 pub fn has_higher_older_count(readings: [Reading]) -> Bool {
   claim result == any older in readings {
     every last in readings {
@@ -483,6 +499,7 @@ pub proof fn repeats_and_order_are_ignored(visit: Visit, a: [Reading], b: [Readi
   right = readings_from(start else visit.from, b)
   prove same_readings(left, right)
   prove doubt_about(left) == doubt_about(right)
+  prove has_misdated_read(visit, a) == has_misdated_read(visit, b)
 
   // This step keeps the search for the next one short.
   prove every reading in left {
@@ -517,8 +534,9 @@ pub proof fn a_lost_read_loses_no_sales(
     every later in readings { sold >= Int(later.lifetime) - Int(lost.lifetime) }
   }
 
-  // It's unknown only if another read at the fill was lost too, before an earlier one that's here.
-  claim if sold_since(visit, readings) is :unknown(doubt) {
+  // Unless the clock was set back, it's unknown only if another read at the fill was lost too,
+  // before an earlier one that's here.
+  claim if sold_since(visit, readings) is :unknown(doubt) and doubt != :clock_set_back {
     doubt == :first_read_missing and any earlier in readings { visit.from <= earlier.at < lost.at }
   }
 

@@ -102,6 +102,19 @@ test "a later read isn't worked back past one that's here" {
   expect sold_since(visit(), reads + [after(0, 5, 90, 7)]) == :at_most(19)
 }
 
+test "a clock that's set back since the fill hides no drop" {
+  reads = [after(0, 10, 100, 7), after(10, 30, 109, 9)]
+  expect sold_since(visit(), reads + [after(30, 20, 104, 0)]) == :unknown(:clock_set_back)
+  expect sold_since(visit(), reads + [after(each(10, 30, 40), 9, 2, 2)])
+    == :unknown(:clock_set_back)
+}
+
+test "a clock that's set back does no harm before the fill, or if it hides nothing" {
+  reads = [after(0, 10, 100, 7), after(10, 30, 109, 9)]
+  expect sold_since(visit(), reads + [after(9, 5, 90, 7)]) == :exactly(9)
+  expect sold_since(visit(), reads + [after(30, 29, 109, 0)]) == :exactly(9)
+}
+
 test "a refill stops at the slot's capacity" {
   expect refill(:exactly(9), 10) == :exactly(9)
   expect refill(:exactly(11), 10) == :exactly(10)
