@@ -123,6 +123,26 @@ test "losing the first of two reads on the day of a fill loses no sales" with sc
   })
 }
 
+test "a count that the first read on the day of a fill lacks loses no sales" with scenarios {
+  with_tool(() => {
+    write_file("slots", "machine,selection,capacity\nM1,10,20\n")
+    write_file("0", read_after("*", "261228*0900", "93**5"))
+    write_file("1", dex("ID1*M1\nID5*270101*0900"))
+    write_file("2", read_after("*", "270101*2300", "106**6"))
+    write_file("3", read_after("*", "270105*0900", "109**3"))
+    expect refill("0 1 2 3").stdout.ends_with("Total to load: up to 16\n")
+    expect refill("1 2 3").stdout.ends_with("Total to load: unknown\n")
+
+    // The day's second read doesn't stand in for the first when it's worked back, either.
+    write_file("3", read_after("270101*2300", "270105*0900", "109**3"))
+    expect refill("0 1 3").stdout.ends_with("Total to load: up to 16\n")
+
+    // The first read's own count can still be worked back.
+    write_file("2", read_after("270101*0900", "270101*2300", "106**6"))
+    expect refill("1 2 3").stdout.ends_with(up_to_nine)
+  })
+}
+
 test "losing the read nearest to a fill with a time loses no sales" with scenarios {
   with_tool(() => {
     write_file("slots", "machine,selection,capacity\nM1,10,20\n")
