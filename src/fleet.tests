@@ -1,5 +1,5 @@
 import ./audit { Counts, Lifetime }
-import ./machines { Machine }
+import ./machines { Machine, Omission }
 import ./records
 import ./report
 import ./samples { moment }
@@ -85,6 +85,20 @@ test "every mix of kept and lost reads around a fill gives the right refill" {
     now = at
     if at == 0m { machine.apply(:fill(has_time)) }
     if each(false, true) { machine.apply(:read(each(:kept, :lost), :nothing, true)) }
+  }
+
+  machine.run(24h, [3, 1])
+  machine.apply(:read(:kept, :nothing, true))
+  machine.check(report_on(machine))
+}
+
+test "every mix of fields that the reads at a fill leave out gives the right refill" {
+  var machine = Machine("M1", [255, 4])
+  machine.run(24h, [3, 1])
+  machine.apply(:fill(each(false, true)))
+  for _ in 0..3 {
+    machine.apply(:read(each(:kept, :lost), each(Omission.all), true))
+    machine.run(5m, [3, 1])
   }
 
   machine.run(24h, [3, 1])

@@ -16,7 +16,7 @@ pub table Wait | length: Duration {
 pub type Fate = kept | repeated | lost | damaged
 
 // Some machines leave fields out of a record.
-pub type Omission = nothing | count_since_read | previous_time
+pub type Omission = nothing | count_since_read | previous_time | cola
 
 pub type Selection = cola | chips
 
@@ -89,9 +89,12 @@ fn stamp(at: Moment) -> Text {
   "{time.date(at)}*{time.time_of_day(at)}".replace("-", "").replace(":", "")
 }
 
+fn Read.has_count(self, i: Int) -> Bool { @omits != :cola or Selection.all[i] != :cola }
+
 fn Read.record(self, serial: Str) -> Text {
   var segments = "ID1*{serial}\n"
   for i, counters in @counters {
+    if not @has_count(i) { continue }
     since_read = if @omits is :count_since_read { "" } else { "{counters.since_read}" }
     segments.add("PA1*{Selection.all[i].name}\nPA2*{counters.lifetime}**{since_read}\n")
   }
@@ -108,7 +111,7 @@ pub fn Machine.records(self) -> List<(Text, Bool)> {
     if read.fate is :repeated { records.insert(0, (record, false)) }
 
     // The checksum always catches a change to one byte. Wider damage passes once in 65,536 times.
-    if read.fate is :damaged { records.push((record.replace("*cola", "*colt"), true)) }
+    if read.fate is :damaged { records.push((record.replace("*chips", "*ships"), true)) }
   }
 
   records
@@ -153,10 +156,11 @@ type Answer = exactly(Int) | up_to(Int) | unknown
 // What README.md says is sold, going only by the records that are here.
 fn Machine.answer(self, i: Int) -> Answer {
   fill = @last_fill()
-  reads = @reads.filter(read => read.is_here())
-  first =
-    (fill.read_in(reads) else reads.first_where(read => read.at > fill.at)) else return :unknown
-  is_at_fill = fill.is_near(first.at)
+  here = @reads.filter(read => read.is_here())
+  filled_at = fill.read_in(here)?.at
+  reads = here.filter(read => read.has_count(i))
+  first = reads.first_where(read => read.at >= (filled_at else fill.at)) else return :unknown
+  is_at_fill = first.at == filled_at
     and not (first.previous is some(at)
       and fill.is_near(at)
       and fill.rank(at) < fill.rank(first.at))
@@ -181,10 +185,14 @@ fn Machine.answer(self, i: Int) -> Answer {
   }
 
   var at_fill = counts[0]
-  if first.omits is :nothing
+  if first.omits is :nothing | :cola
       and first.previous is some(at)
       and at > start.at
-      and (at < fill.at or fill.is_near(at)) {
+      and if filled_at is some(latest_at) {
+        at <= latest_at
+      } else {
+        at < fill.at or fill.is_near(at)
+      } {
     at_fill = max(at_fill, first.counters[i].lifetime - first.counters[i].since_read)
   }
 
@@ -198,14 +206,17 @@ fn Machine.check_against_real_sales(self, i: Int, answer: Answer) {
   fill = @last_fill()
   taken = fill.read_in(@reads)
   real = @counters[i].sold - (taken?.counters else fill.counters)[i].sold
-  if taken is some(read) and read.is_here() {
+  if taken is some(read) and read.is_here() and read.has_count(i) {
     expect answer == :exactly(real) or (answer == :up_to(real) and not fill.has_time)
     return
   }
 
-  // Another read at the fill passes for the lost one if no record that's here names that one.
-  if taken is some(lost) and @reads.first_where(read => read.at > lost.at) is some(next) {
-    if fill.is_near(next.at) and (not next.is_here() or next.previous is none) { return }
+  // Another read at the fill passes for the lost one if no record with the count names that one.
+  if taken is some(lost)
+      and not lost.is_here()
+      and @reads.first_where(read => read.at > lost.at) is some(next) {
+    names_it = next.is_here() and next.has_count(i) and next.previous is not none
+    if fill.is_near(next.at) and not names_it { return }
   }
 
   expect answer is :exactly(count) | :up_to(count) and count >= real
