@@ -38,7 +38,9 @@
 - If the first read at a fill names an earlier one there, that one is missing, and the fill is treated
   as having no read. So a drop counts from the last read before the fill. For a fill with a time, the
   missing read has to be at least as near to it.
-- A missing count is worked back only from the first read that's here from the fill on.
+- If the read at the fill has no lifetime count for a selection, it's missing for that selection.
+- A missing count is worked back only from the first read with a count from the fill on, and never to
+  a read that's later than the machine's first at the fill.
 - A missing read that's later than the one measured from doesn't turn an exact number into "up to".
 - If the latest read is the one at the fill, the refill is 0, and the heading warns that later sales
   are missing. If it's from before the fill, the refill is unknown.

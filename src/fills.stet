@@ -61,6 +61,13 @@ spec fn is_nearest(read_at: Moment, fill_at: Moment, read_times: [Moment]) -> Bo
   }
 }
 
+fn whole_day(date: time.Date, read_times: [Moment]) -> Visit {
+  from = date.start_of_day()
+  to = from + 24h - 1s
+  during = read_times.filter(read_at => from <= read_at <= to)
+  Visit { from, first_by: during.min_by(read_at => read_at) else to, to }
+}
+
 // A fill with no time takes in its whole day. One with a time takes the nearest read within the
 // leeway, and of two that are as near, the earlier, which errs toward loading more.
 pub fn Fill.visit(self, read_times: [Moment]) -> Visit {
@@ -93,15 +100,18 @@ pub fn Fill.visit(self, read_times: [Moment]) -> Visit {
       <= 15m.micros()
   }
 
-  midnight = @date.start_of_day()
-  of_day = @time else return Visit { from: midnight, to: midnight + 24h - 1s }
+  // No read at the fill is earlier than `first_by`, and if there are any, it's the first of them.
+  claim every read_at in read_times { not (result.from <= read_at < result.first_by) }
+  claim read_times.has(result.first_by) or result.first_by == result.to
+
+  of_day = @time else return whole_day(@date, read_times)
   at = @date.at(of_day)
   near = read_times.filter(read_at => at - leeway <= read_at <= at + leeway)
   nearest = near.min_by(read_at => ((read_at - at).abs(), read_at))
-    else return Visit { from: at - leeway, to: at + leeway }
+    else return Visit { from: at - leeway, first_by: at + leeway, to: at + leeway }
 
   // The visit begins as early as a nearer read could have been, in case that one's file is missing.
-  Visit { from: at - (nearest - at).abs(), to: nearest }
+  Visit { from: at - (nearest - at).abs(), first_by: nearest, to: nearest }
 }
 
 // Repeating a read, or changing the order of the reads, doesn't move the visit.

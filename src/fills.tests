@@ -8,7 +8,9 @@ fn visit_at(of_day: Str, reads: [Str]) -> Visit {
   latest_of("M1,2027-01-04,{of_day}").visit(reads.map(read_at => on_the_day(read_at)))
 }
 
-fn between(from: Str, to: Str) -> Visit { Visit { from: on_the_day(from), to: on_the_day(to) } }
+fn between(from: Str, to: Str) -> Visit {
+  Visit { from: on_the_day(from), first_by: on_the_day(to), to: on_the_day(to) }
+}
 
 test "a machine's latest fill counts, wherever it is in the log" {
   expect latest_of("M1,2027-01-04,\nM2,2027-01-05,\nM1,2026-12-28,10:00").when() == "2027-01-04"
@@ -24,7 +26,9 @@ test "a fill needs a machine and a real date and time" {
 }
 
 test "a fill with no time takes in its whole day" {
-  expect visit_at("", ["09:00:00"]) == between("00:00:00", "23:59:59")
+  day = between("00:00:00", "23:59:59")
+  expect visit_at("", []) == day
+  expect visit_at("", ["23:00:00", "09:00:00"]) == Visit { ..day, first_by: on_the_day("09:00:00") }
 }
 
 test "a fill with a time takes the nearest read within 15 minutes" {

@@ -191,7 +191,7 @@ test "a refill with nothing to go on needs attention, and is never zero" with sc
         Machine M1
         Filled 2027-01-01, last read 2027-01-01 23:00:00 (at the fill, so later sales are missing)
         Selection  Product  Capacity     Sold   Refill  Note
-        10                        20  unknown  unknown  the first read at the fill is missing
+        10                        20  unknown  unknown  the first count at the fill is missing
         Total to load: unknown
 
         Machine M2

@@ -12,8 +12,9 @@ pub data Reading {
   since_read: SinceRead? = none,
 }
 
-// A read from `from` to `to` counts as having been taken at the fill.
-pub data Visit { from: Moment, to: Moment } where from <= to
+// A read from `from` to `to` counts as having been taken at the fill. The machine's first one was
+// no later than `first_by`, which one selection's readings can't show if that read left it out.
+pub data Visit { from: Moment, first_by: Moment, to: Moment } where from <= first_by <= to
 
 pub table Doubt      | message: Str {
   went_backward      | "the lifetime count went backward"
@@ -21,7 +22,7 @@ pub table Doubt      | message: Str {
   clock_set_back     | "the clock was set back since the fill"
   no_read_since_fill | "no read since the fill"
   no_read_by_fill    | "no read at or before the fill"
-  first_read_missing | "the first read at the fill is missing"
+  first_read_missing | "the first count at the fill is missing"
   never_read         | "no usable read of this machine"
   never_filled       | "no fill recorded"
   not_counted        | "no lifetime count in the latest read"
@@ -43,13 +44,14 @@ spec fn is_last_before(reading: Reading, visit: Visit, readings: [Reading]) -> B
     and every other in readings { other.at <= reading.at or other.at >= visit.from }
 }
 
-// There's a reading at the fill, and the first doesn't say that another came before it there.
+// There's a reading from the first read at the fill, which doesn't name an earlier one there.
 spec fn has_first_read(visit: Visit, readings: [Reading]) -> Bool {
-  (any reading in readings { is_at_fill(reading, visit) }) and every first in readings {
-    if is_first(first, visit, readings) and first.previous_read_at is some(at) {
-      at < visit.from or at >= first.at
+  (any reading in readings { visit.from <= reading.at <= visit.first_by })
+    and every first in readings {
+      if is_first(first, visit, readings) and first.previous_read_at is some(at) {
+        at < visit.from or at >= first.at
+      }
     }
-  }
 }
 
 fn follows_read_at_fill(reading: Reading, visit: Visit) -> Bool {
@@ -74,7 +76,7 @@ fn start_time(visit: Visit, readings: [Reading]) -> Moment? {
     }
   }
 
-  during = readings.filter(reading => visit.from <= reading.at <= visit.to)
+  during = readings.filter(reading => visit.from <= reading.at <= visit.first_by)
   if during.min_by(reading => reading.at) is some(first)
       and not during.any(
         reading => reading.at == first.at and follows_read_at_fill(reading, visit)
@@ -143,7 +145,7 @@ fn disagrees(in_order: [Reading]) -> Bool {
 // loading more.
 fn count_at_missing_read(reading: Reading, visit: Visit, start: Moment?) -> Lifetime? {
   missing_at = try reading.previous_read_at
-  if missing_at > visit.to or missing_at >= reading.at { return none }
+  if missing_at > visit.first_by or missing_at >= reading.at { return none }
   if start is some(at) and missing_at <= at { return none }
   Lifetime.of(Int(reading.lifetime) - Int(try reading.since_read))
 }
@@ -255,7 +257,7 @@ spec fn missing_count(reading: Reading, visit: Visit, readings: [Reading]) -> In
   at = try reading.previous_read_at
   count = Int(reading.lifetime) - Int(try reading.since_read)
   is_nearest = every other in readings { other.at < at or other.at >= visit.from }
-  names_it = is_first(reading, visit, readings) and at <= visit.to and at < reading.at
+  names_it = is_first(reading, visit, readings) and at <= visit.first_by and at < reading.at
   if names_it and is_nearest and count >= 0 { count } else { none }
 }
 
@@ -534,10 +536,12 @@ pub proof fn a_lost_read_loses_no_sales(
     every later in readings { sold >= Int(later.lifetime) - Int(lost.lifetime) }
   }
 
-  // Unless the clock was set back, it's unknown only if another read at the fill was lost too,
-  // before an earlier one that's here.
+  // Unless the clock was set back, it's unknown only if the machine had an earlier read at the
+  // fill.
   claim if sold_since(visit, readings) is :unknown(doubt) and doubt != :clock_set_back {
-    doubt == :first_read_missing and any earlier in readings { visit.from <= earlier.at < lost.at }
+    visit.first_by < lost.at
+      or (doubt == :first_read_missing
+        and any earlier in readings { visit.from <= earlier.at < lost.at })
   }
 
   prove never_drops(readings)
@@ -545,7 +549,7 @@ pub proof fn a_lost_read_loses_no_sales(
     if reading.at < lost.at { reading.lifetime <= lost.lifetime }
   }
 
-  prove if is_first(next, visit, readings) {
+  prove if is_first(next, visit, readings) and lost.at <= visit.first_by {
     missing_count(next, visit, readings) is some(count) and count <= Int(lost.lifetime)
   }
 }

@@ -1,6 +1,6 @@
 fn hour(n: Int) -> Moment { Moment.from_seconds(n * 3600) }
 
-fn visit() -> Visit { Visit { from: hour(10), to: hour(12) } }
+fn visit() -> Visit { Visit { from: hour(10), first_by: hour(12), to: hour(12) } }
 
 // Each read is an hour and a lifetime count.
 fn sold(reads: [(Int, Int)]) -> Amount {
