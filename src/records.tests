@@ -60,6 +60,11 @@ test "a record whose lines end in a bare CR is reported, even beside a good one"
     == ["record at 2", "left out line 9: not inside a record"]
 }
 
+test "a record that has been run together on one line is reported, even beside a good one" {
+  expect outline(sample() + sample().replace("\r\n", each("", " ", "~")))
+    == ["record at 2", "left out line 9: not inside a record"]
+}
+
 table Segment | text: Str {
   start       | "ST*001*0001"
   counts      | "PA2*1"
