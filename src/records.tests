@@ -107,6 +107,15 @@ test "each line is verified or reported once, however the records are broken up"
   expect verified == good and reported == loose
 }
 
+test "a record is verified or reported, whichever of its line ends are replaced" {
+  separator = each("", " ", "~", "\r", "\n", "\u{0}", "\u{1c}")
+  var file = sample()
+  for line in sample().lines() { file.add("{line}{each("\r\n", separator)}") }
+
+  // There's a good record on each side of it, so it takes a third piece.
+  expect split(file + sample()).size >= 3
+}
+
 test "any change to one byte of a record is reported, and nothing in it is verified" {
   file = sample()
   start = file.find_bytes("ST*") else panic("it has a record")
