@@ -69,10 +69,12 @@ fn abandon(pending: Pending, last_line: Int) -> Damage? {
   }
 }
 
-// Records whose line ends were changed to a bare CR are all on one line, which begins like an
-// envelope but mustn't be passed over as one.
+// A record that has lost its line ends is all on one line, which begins like an envelope but
+// mustn't be passed over as one. Every audit record begins with ST*001.
 fn is_envelope(name: [u8], segment: [u8]) -> Bool {
-  (name == "SE" or name == "DXS" or name == "DXE") and not segment.trim_chars(padding).has('\r')
+  (name == "SE" or name == "DXS" or name == "DXE")
+    and not segment.contains("ST*001")
+    and not segment.trim_chars(padding).has('\r')
 }
 
 // Every line ends up in one piece, apart from blank ones and the envelope around the records.
