@@ -30,6 +30,14 @@ test "a file may hold several records, with padding around them" {
   expect outline("\u{feff}{sample()}\r\n{sample()}\u{0}\u{1a}") == ["record at 2", "record at 11"]
 }
 
+// The sample without its DXS and DXE.
+fn bare_sample() -> Text { "{sample().lines()[1..7].join("\r\n")}\r\n" }
+
+test "the mark at the end of one file doesn't spoil a record that's joined on" {
+  expect outline("{bare_sample()}\u{1a}{bare_sample()}") == ["record at 1", "record at 7"]
+  expect outline("\u{feff}{sample()}\u{feff}{sample()}") == ["record at 2", "record at 10"]
+}
+
 test "a damaged record is located, and doesn't spoil the next" {
   expect outline(sample().replace("*120*", "*121*") + sample())
     == ["left out lines 2-6: the record's checksum is 7F4E, but its G85 says BE4E", "record at 10"]
