@@ -38,6 +38,29 @@ test "the mark at the end of one file doesn't spoil a record that's joined on" {
   expect outline("\u{feff}{sample()}\u{feff}{sample()}") == ["record at 2", "record at 10"]
 }
 
+table Mark    | text: Str {
+  byte_order  | "\u{feff}"
+  end_of_file | "\u{1a}"
+  nul         | "\u{0}"
+  space       | " "
+  tab         | "\t"
+  cr          | "\r"
+  lf          | "\n"
+}
+
+test "records are verified at their own lines, whatever marks come between them" (
+  captures: List<(List<Mark>, Bool)>,
+) {
+  var file = "", expected = List<Text>()
+  for (marks, has_envelope) in captures {
+    for mark in marks { file.add(mark.text) }
+    expected.push("record at {file.count("\n") + if has_envelope { 2 } else { 1 }}")
+    file.add(if has_envelope { sample() } else { bare_sample() })
+  }
+
+  expect outline(file) == expected
+}
+
 test "a damaged record is located, and doesn't spoil the next" {
   expect outline(sample().replace("*120*", "*121*") + sample())
     == ["left out lines 2-6: the record's checksum is 7F4E, but its G85 says BE4E", "record at 10"]
