@@ -77,20 +77,27 @@ fn is_envelope(name: [u8], segment: [u8]) -> Bool {
     and not segment.trim_chars(padding).has('\r')
 }
 
+// Where files have been joined, a line begins with one's padding and the next's byte-order mark.
+fn segment_in(line: [u8]) -> [u8] {
+  var rest = line.trim_start_chars(padding)
+  while rest.strip_prefix(byte_order_mark) is some(after) { rest = after.trim_start_chars(padding) }
+  rest
+}
+
 // Every line ends up in one piece, apart from blank ones and the envelope around the records.
 pub fn split(file: [u8]) -> List<Piece> {
-  text = file.strip_prefix(byte_order_mark) else file
   var pieces = List<Piece>(), pending = Pending.nothing
   var next_offset: Size = 0, line = 0, last_line = 0
-  for segment in text.split('\n') {
-    offset = next_offset
-    next_offset += segment.size + 1
+  for text in file.split('\n') {
+    segment = segment_in(text)
+    offset = next_offset + text.size - segment.size
+    next_offset += text.size + 1
     line += 1
-    if segment.trim_chars(padding).is_empty() { continue }
+    if segment.is_empty() { continue }
 
     name = field(segment, 0)
     if name == "G85" and pending is :record(first_line, start) {
-      pieces.push(verify(text[start..offset], parse_checksum(field(segment, 1)), first_line, line))
+      pieces.push(verify(file[start..offset], parse_checksum(field(segment, 1)), first_line, line))
       pending = :nothing
     } else if name == "ST" or is_envelope(name, segment) {
       if abandon(pending, last_line) is some(damage) { pieces.push(:damaged(damage)) }
