@@ -354,6 +354,14 @@ pub fn sold_since(visit: Visit, readings: [Reading]) -> Amount {
     }
   }
 
+  // A read from after the fill is never passed over as an old one, even if the one it names is
+  // lost.
+  claim if result is not :unknown(_) {
+    every next in readings {
+      if next.previous_read_at is some(at) and at >= visit.from { next.at >= visit.from }
+    }
+  }
+
   // Only the first read at the fill makes the number exact.
   claim if result is :exactly(_) { has_first_read(visit, readings) }
 
