@@ -2,14 +2,25 @@
 
 ## Open questions
 - **What if a read at the fill is missing, and no record that's here names it?** That happens when
-  two in a row are lost, or the machine leaves out EA305 and EA306. If a later read was also at the
-  fill (the same day, or within 15 minutes of a fill with a time), it passes for the missing one,
-  and the sales between the two are left out, against rule 2. The fields that are read can't tell
-  this from a fill with one read. Giving each fill a time narrows it to 15 minutes. Should the
-  machine's count of reads (EA301) be used to find such gaps?
+  two in a row are lost, the next lacks the selection, or the machine leaves out EA305 and EA306. If
+  a later read was also at the fill (the same day, or within 15 minutes of a fill with a time), it
+  passes for the missing one, and the sales between the two are left out, against rule 2. Giving
+  each fill a time narrows it to 15 minutes. Should a fill with no time always be measured from
+  the day before or earlier, as "up to"? That would be safe, but would often load too much.
+- **Should the count since the last read be trusted to recover a lost read at the fill?** It is, so
+  if someone reset it by hand, "up to" is too small: 2, say, where 9 were sold. The last lifetime
+  count before the fill would always be enough, but adds the sales from before the fill.
+- **Should the refill be unknown if the latest read is the one at the fill?** It's 0, with a warning
+  in the heading and exit code 0, which sits badly with rule 7. An operator who reads machines only
+  when filling them always gets 0. The alternative is unknown, or an estimate from earlier sales.
+- **Should a lost read that was nearer to a timed fill make the number "up to"?** It doesn't if an
+  earlier one within 15 minutes is here. The number then looks exact, but includes the sales between
+  the two, so it errs toward loading too much.
 - **Does a lifetime count that went backward before the last fill still make the refill unknown?**
   Taken as no. A drop counts from the read that the refill is measured from. Otherwise one replaced
-  control board would leave a machine unknown for as long as its old files are kept.
+  control board would leave a machine unknown for as long as its old files are kept. But a new board
+  that also resets the clock, and names no previous read, makes the newest record look old. Its drop
+  is then missed with no warning, against rule 5. Should reads with dates such as 2000 be reported?
 - **What if no read was taken at the fill?** The counts can't say which sales came before it. The
   refill is then given as "up to N", which errs toward loading too much, or as unknown if there's
   nothing to measure from.
@@ -45,12 +56,13 @@
 - If the latest read is the one at the fill, the refill is 0, and the heading warns that later sales
   are missing. If it's from before the fill, the refill is unknown.
 - If a read is dated before the fill but names one from the fill on as its previous, the clock was
-  set back, and the refill is unknown until that record is taken out. So it is if a read names a
-  later one from the fill on that has a higher count.
+  set back. The refill is then unknown until the next fill, or until that record is taken out. It's
+  also unknown if a read names one from the fill on that has a later date and a higher count.
 - If any other read from before the fill has a higher count than the latest, the refill stands, with
   a note to check the machine's clock.
 - A record with no checksum is left out and reported, and so are lines outside any record, and a
   record whose checksum is good but whose serial number, time or counts can't be read.
+- Blanks, NULs, end-of-file marks and byte-order marks between records are ignored.
 - An audit file that can't be read is reported, and the others still count.
 - A two-digit year is in the 2000s. Times have no time zone or daylight saving.
 - A selection that's listed twice in the capacities stops the run.
