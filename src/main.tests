@@ -208,6 +208,124 @@ test "a refill with nothing to go on needs attention, and is never zero" with sc
   })
 }
 
+// The machines from M1 on each have a slot for 20 of selection 10.
+fn write_cola_tables(machine_count: Int, fill_rows: Str) {
+  var slots = "machine,selection,capacity,product\n"
+  for number in 1..=machine_count { slots.add("M{number},10,20,Cola\n") }
+  write_file("slots", slots)
+  write_file("fills", "machine,date,time\n{fill_rows}")
+}
+
+// A read of selection 10 that takes nine lines, and names no previous read.
+fn cola_read(machine: Str, at: Str, lifetime: Int) -> Text {
+  dex("ID1*{machine}\nPA1*10*150\nPA2*{lifetime}**\nEA3*1*{at}")
+}
+
+// The list of a machine whose one selection is unknown. The times are as the heading gives them.
+fn unknown_list(machine: Str, filled: Str, last_read: Str, note: Str) -> Text {
+  """
+    Machine {machine}
+    Filled {filled}, last read {last_read}
+    Selection  Product  Capacity     Sold   Refill  Note
+    10         Cola           20  unknown  unknown  {note}
+    Total to load: unknown
+
+    """
+}
+
+fn exact_list(machine: Str, filled: Str, last_read: Str, sold: Int) -> Text {
+  """
+    Machine {machine}
+    Filled {filled}, last read {last_read}
+    Selection  Product  Capacity  Sold  Refill  Note
+    10         Cola           20     {sold}       {sold}
+    Total to load: {sold}
+
+    """
+}
+
+const at_the_fill = "the last read was at the fill"
+const one_problem = "The audit files had 1 problem, so some sales may be missing.\n"
+
+test "a machine whose only read is at its fill isn't told to load 0" with scenarios {
+  with_tool(() => {
+    write_cola_tables(1, "M1,2027-01-01,09:05")
+    write_file("a", cola_read("M1", "270101*0900", 100))
+    expect refill("a") == CommandResult {
+      exit_code: 1,
+      stdout: unknown_list("M1", "2027-01-01 09:05:00", "2027-01-01 09:00:00", at_the_fill),
+    }
+  })
+}
+
+test "a number takes a read more than 15 minutes after the fill" with scenarios {
+  with_tool(() => {
+    write_cola_tables(2, "M1,2027-01-01,09:05\nM2,2027-01-01,09:05")
+    write_file("a", cola_read("M1", "270101*0900", 100) + cola_read("M1", "270101*0920", 101))
+    write_file("b", cola_read("M2", "270101*0900", 100) + cola_read("M2", "270101*0921", 101))
+    first = unknown_list("M1", "2027-01-01 09:05:00", "2027-01-01 09:20:00", at_the_fill)
+    second = exact_list("M2", "2027-01-01 09:05:00", "2027-01-01 09:21:00", 1)
+    expect refill("a b") == CommandResult { exit_code: 1, stdout: "{first}\n{second}" }
+  })
+}
+
+test "with no time, the 15 minutes run from the day's first read, here or named" with scenarios {
+  with_tool(() => {
+    write_cola_tables(3, "M1,2027-01-01,\nM2,2027-01-01,\nM3,2027-01-01,")
+    evening = "PA1*10*150\nPA2*106**6\nEA3*1*270101*2300**270101*0900"
+    write_file("a", cola_read("M1", "270101*0900", 100) + cola_read("M1", "270101*0910", 100))
+    write_file("b", cola_read("M2", "270101*0900", 100) + dex("ID1*M2\n{evening}"))
+    write_file("c", dex("ID1*M3\n{evening}"))
+    first = unknown_list("M1", "2027-01-01", "2027-01-01 09:10:00", at_the_fill)
+    up_to_six = """
+      Filled 2027-01-01, last read 2027-01-01 23:00:00
+      Selection  Product  Capacity     Sold   Refill  Note
+      10         Cola           20  up to 6  up to 6  the count at the fill is uncertain
+      Total to load: up to 6
+
+      """
+    expect refill("a b c") == CommandResult {
+      exit_code: 1,
+      stdout: "{first}\nMachine M2\n{up_to_six}\nMachine M3\n{up_to_six}",
+    }
+  })
+}
+
+test "a damaged later read gives no number, and a good one with no sales gives 0" with scenarios {
+  with_tool(() => {
+    write_cola_tables(2, "M1,2027-01-01,09:05\nM2,2027-01-01,10:05")
+    write_file("1", cola_read("M1", "270101*0900", 100) + cola_read("M2", "270101*1000", 50))
+    damaged = cola_read("M1", "270105*0900", 108).replace("*108*", "*109*")
+    write_file("5", damaged + cola_read("M2", "270105*1000", 50))
+    first = unknown_list("M1", "2027-01-01 09:05:00", "2027-01-01 09:00:00", at_the_fill)
+    second = exact_list("M2", "2027-01-01 10:05:00", "2027-01-05 10:00:00", 0)
+    outcome = refill("1 5")
+    expect outcome.exit_code == 1 and outcome.stderr.starts_with("refill: 5:2: left out")
+    expect outcome.stdout == "{first}\n{second}\n{one_problem}"
+  })
+}
+
+test "when the last read was at the fill, sales that were unknown keep their note" with scenarios {
+  with_tool(() => {
+    write_file("fills", "machine,date,time\nM1,2027-01-01,09:05\n")
+    write_file("a", dex("ID1*M1\nPA1*10\nPA2*100\nPA1*11\nPA2*40\nPA1*12\nPA2*7\nID5*270101*0900"))
+    write_file("b", dex("ID1*M1\nPA1*10\nPA2*100\nPA1*11\nPA2*0\nPA1*12\nPA2*7\nID5*270101*0910"))
+    expect refill("a b") == CommandResult {
+      exit_code: 1,
+      stdout: """
+        Machine M1
+        Filled 2027-01-01 09:05:00, last read 2027-01-01 09:10:00
+        Selection  Product  Capacity     Sold   Refill  Note
+        10         Cola           20  unknown  unknown  the last read was at the fill
+        11         Chips           8  unknown  unknown  the lifetime count went backward
+        12                            unknown  unknown  the last read was at the fill
+        Total to load: unknown
+
+        """,
+    }
+  })
+}
+
 test "files that can't be used are reported, and the rest still count" with scenarios {
   with_tool(() => {
     write_file("odd", dex("ID1*M1\nPA1*10\nPA2*many"))
