@@ -15,6 +15,8 @@ pub data Line {
   has_higher_older_count: Bool,
 }
 
+spec fn Line.has_number(self) -> Bool { @sold is not :unknown(_) or @refill is not :unknown(_) }
+
 pub data RefillList {
   machine: Text,
   location: Text,
@@ -256,6 +258,18 @@ fn Fleet.read_or_filled(self, last_fills: Map<Text, Fill>) -> Set<Text> {
   Set.of(@histories.keys() + last_fills.keys())
 }
 
+// The read was taken after the driver had left. With no time for the fill, it takes a later day, or
+// an earlier read on that day, to show it.
+spec fn is_after_the_visit(audit: Audit, fill: Fill, audits: [Audit]) -> Bool {
+  if fill.time is some(of_day) { return audit.read_at > fill.date.at(of_day) + 15m }
+  day = fill.date.start_of_day()
+  audit.read_at >= day + 24h or any other in audits {
+    other.machine == audit.machine
+      and (day <= other.read_at < audit.read_at - 15m
+        or (other.previous_read_at is some(named_at) and day <= named_at < audit.read_at - 15m))
+  }
+}
+
 pub fn Fleet.refill_lists(
   self,
   slots: Map<Text, Map<Text, Slot>>,
@@ -277,6 +291,15 @@ pub fn Fleet.refill_lists(
     every line in list.lines {
       if line.refill is :exactly(load) | :at_most(load) {
         slots.get(list.machine)?.get(line.selection) is some(slot) and 0 <= load <= slot.capacity
+      }
+    }
+  }
+
+  // There's no number for a machine that hasn't been read again since it was filled.
+  claim every list in result {
+    if list.lines.any(line => line.has_number()) {
+      last_fills.get(list.machine) is some(fill) and any audit in @audits {
+        audit.machine == list.machine and is_after_the_visit(audit, fill, @audits)
       }
     }
   }
