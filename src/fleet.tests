@@ -77,7 +77,7 @@ fn report_on(machine: Machine) -> Text {
 
 // Drawn steps seldom crowd around a fill, so this tries every way for a read to be kept, lost or
 // never taken at each of these times. The fill is at 00:15, so -16m is on the day before.
-test "every mix of kept and lost reads around a fill gives the right refill" {
+fn each_mix_of_reads_around_a_fill() -> Machine {
   has_time = each(false, true)
   var machine = Machine("M1", [255, 4]), now = -35m
   for at in [-16m, -15m, -5m, 0m, 5m, 15m, 16m] {
@@ -87,8 +87,18 @@ test "every mix of kept and lost reads around a fill gives the right refill" {
     if each(false, true) { machine.apply(:read(each(:kept, :lost), :nothing, true)) }
   }
 
+  machine
+}
+
+test "every mix of kept and lost reads around a fill gives the right refill" {
+  var machine = each_mix_of_reads_around_a_fill()
   machine.run(24h, [3, 1])
   machine.apply(:read(:kept, :nothing, true))
+  machine.check(report_on(machine))
+}
+
+test "with no read on a later day, every such mix gives a number only if it should" {
+  machine = each_mix_of_reads_around_a_fill()
   machine.check(report_on(machine))
 }
 

@@ -151,10 +151,28 @@ fn Fill.read_in(self, reads: [Read]) -> Read? {
   near.min_by(read => @rank(read.at))
 }
 
+fn Machine.last_read(self) -> Read {
+  @reads.last_where(read => read.is_here()) else panic("the first read is kept")
+}
+
+// Whether the last read that's here is no more than 15 minutes after the fill. With no time, they
+// run from the day's earliest read that's here or that one here names.
+fn Machine.was_last_read_by_fill(self) -> Bool {
+  fill = @last_fill()
+  if fill.has_time { return @last_read().at - fill.at <= 15m }
+  here = @reads.filter(read => read.is_here())
+  first = @reads.first_where(read => {
+    fill.is_near(read.at) and (read.is_here() or here.any(next => next.previous == read.at))
+  })
+
+  first is some(read) and @last_read().at - read.at <= 15m
+}
+
 type Answer = exactly(Int) | up_to(Int) | unknown
 
 // What README.md says is sold, going only by the records that are here.
 fn Machine.answer(self, i: Int) -> Answer {
+  if @was_last_read_by_fill() { return :unknown }
   fill = @last_fill()
   here = @reads.filter(read => read.is_here())
   filled_at = fill.read_in(here)?.at
@@ -200,12 +218,17 @@ fn Machine.answer(self, i: Int) -> Answer {
 }
 
 // Compares an answer with the real sales since the read at the fill, even if its file is gone, or
-// since the fill itself if no read was taken. The machine's last read has to be kept.
+// since the fill itself if no read was taken. They run to the last read that's here.
 fn Machine.check_against_real_sales(self, i: Int, answer: Answer) {
-  if @counters[i].was_replaced { return }
   fill = @last_fill()
+  if @was_last_read_by_fill() or (@last_read().at < fill.at and not fill.is_near(@last_read().at)) {
+    expect answer is :unknown
+    return
+  }
+
+  if @counters[i].was_replaced { return }
   taken = fill.read_in(@reads)
-  real = @counters[i].sold - (taken?.counters else fill.counters)[i].sold
+  real = @last_read().counters[i].sold - (taken?.counters else fill.counters)[i].sold
   if taken is some(read) and read.is_here() and read.has_count(i) {
     expect answer == :exactly(real) or (answer == :up_to(real) and not fill.has_time)
     return
