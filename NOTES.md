@@ -10,9 +10,6 @@
 - **Should the count since the last read be trusted to recover a lost read at the fill?** It is, so
   if someone reset it by hand, "up to" is too small: 2, say, where 9 were sold. The last lifetime
   count before the fill would always be enough, but adds the sales from before the fill.
-- **Should the refill be unknown if the latest read is the one at the fill?** It's 0, with a warning
-  in the heading and exit code 0, which sits badly with rule 7. An operator who reads machines only
-  when filling them always gets 0. The alternative is unknown, or an estimate from earlier sales.
 - **Should a lost read that was nearer to a timed fill make the number "up to"?** It doesn't if an
   earlier one within 15 minutes is here. The number then looks exact, but includes the sales between
   the two, so it errs toward loading too much.
@@ -36,6 +33,7 @@
 5. If a lifetime count has gone backward since the fill, that selection's refill is unknown.
 6. I'm never told to load more than a slot holds, or less than nothing.
 7. A refill that can't be worked out is shown as unknown, and never as zero.
+8. I'm never given a number for a machine that hasn't been read again since it was filled.
 
 ## Other rules
 - Serial numbers and selections are compared as they're written, apart from spaces around them, so
@@ -53,8 +51,6 @@
 - A missing count is worked back only from the first read with a count from the fill on, and never to
   a read that's later than the machine's first at the fill.
 - A missing read that's later than the one measured from doesn't turn an exact number into "up to".
-- If the latest read is the one at the fill, the refill is 0, and the heading warns that later sales
-  are missing. If it's from before the fill, the refill is unknown.
 - If a read is dated before the fill but names one from the fill on as its previous, the clock was
   set back. The refill is then unknown until the next fill, or until that record is taken out. It's
   also unknown if a read names one from the fill on that has a later date and a higher count.

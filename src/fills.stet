@@ -114,6 +114,27 @@ pub fn Fill.visit(self, read_times: [Moment]) -> Visit {
   Visit { from: at - (nearest - at).abs(), first_by: nearest, to: nearest }
 }
 
+spec fn is_on(at: Moment, date: time.Date) -> Bool {
+  at.seconds().floor_div(86_400) == date.day_number()
+}
+
+// Whether a read came too soon to show what has sold since the fill. A fill with no time is taken
+// to have been at its day's first read. `known_times` include the reads that are only named by
+// others.
+pub fn Fill.is_too_soon(self, read_at: Moment, known_times: [Moment]) -> Bool {
+  claim if @time is some(of_day) { result == (read_at <= @date.at(of_day) + 15m) }
+  claim if @time is none {
+    result
+      == ((any at in known_times { is_on(at, @date) })
+        and every at in known_times { not is_on(at, @date) or read_at <= at + 15m })
+  }
+
+  if @time is some(of_day) { return read_at <= @date.at(of_day) + leeway }
+  midnight = @date.start_of_day()
+  that_day = known_times.filter(at => midnight <= at < midnight + 24h)
+  that_day.min_by(at => at) is some(first) and read_at <= first + leeway
+}
+
 // Repeating a read, or changing the order of the reads, doesn't move the visit.
 pub proof fn repeats_and_order_are_ignored(fill: Fill, a: [Moment], b: [Moment]) {
   require (every at in a { b.has(at) }), (every at in b { a.has(at) })

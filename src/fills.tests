@@ -37,6 +37,21 @@ test "a fill with a time takes the nearest read within 15 minutes" {
   expect visit_at("10:00", ["09:44:59", "10:15:01"]) == between("09:45:00", "10:15:00")
 }
 
+test "a read is too soon until 15 minutes after a fill with a time" {
+  fill = latest_of("M1,2027-01-04,23:50")
+  expect fill.is_too_soon(moment("2027-01-05 00:05:00"), [])
+  expect not fill.is_too_soon(moment("2027-01-05 00:05:01"), [])
+}
+
+test "with no time, they run from the first read on that day, if there is one" {
+  fill = latest_of("M1,2027-01-04,")
+  other_days = [moment("2027-01-05 00:00:00"), moment("2027-01-03 23:59:59")]
+  known_times = other_days[..] + [on_the_day("23:59:00"), on_the_day("23:50:00")]
+  expect fill.is_too_soon(moment("2027-01-05 00:05:00"), known_times)
+  expect not fill.is_too_soon(moment("2027-01-05 00:05:01"), known_times)
+  expect not fill.is_too_soon(moment("2027-01-05 00:00:00"), other_days)
+}
+
 test "a fill may be at either end of the calendar" {
   fill = latest_of("M1,{each("0000-01-01,00:00", "9999-12-31,23:59", "9999-12-31,")}")
   expect fill.visit([]).from < fill.visit([]).to

@@ -4,7 +4,7 @@ part fleet_order
 import ./audit { Audit, Count, Counts }
 import ./capacities { Slot }
 import ./fills { Fill }
-import ./sales { Amount, Reading, Visit }
+import ./sales { Amount, Doubt, Reading, Visit }
 
 pub data Line {
   selection: Text,
@@ -22,7 +22,6 @@ pub data RefillList {
   location: Text,
   fill: Fill?,
   last_read_at: Moment?,
-  was_last_read_at_fill: Bool,
   lines: List<Line>,
 }
 
@@ -54,6 +53,7 @@ spec fn holds(readings: Map<Text, List<Reading>>, audit: Audit, counts: Counts) 
 type History {
   audits: ProofOnly<List<Audit>> = proof_only([]),
   read_times: List<Moment> = [],
+  previous_read_times: List<Moment> = [],
   readings: Map<Text, List<Reading>> = Map(),
   last_read_at: Moment? = none,
   location: Text = "",
@@ -69,6 +69,14 @@ type History {
   }
   claim every audit in @audits {
     every counts in audit.counts { holds(@readings, audit, counts) }
+  }
+
+  // It has each time that a read names as its previous, whether or not that read is here.
+  claim every at in @previous_read_times {
+    any audit in @audits { audit.previous_read_at == at }
+  }
+  claim every audit in @audits {
+    if audit.previous_read_at is some(at) { @previous_read_times.has(at) }
   }
 
   // `location` and `selections` come from the reads at `last_read_at`, which are the latest.
@@ -120,6 +128,7 @@ fn History.add(edit self, audit: Audit) {
 
   @audits = proof_only(@audits + [audit])
   @read_times.push(audit.read_at)
+  if audit.previous_read_at is some(at) { @previous_read_times.push(at) }
   for done, counts in audit.counts {
     invariant every selection, own in @readings {
       own.size > 0 and every reading in own { comes_from(reading, selection, @audits) }
@@ -176,6 +185,28 @@ fn History.sold(self, selection: Str, visit: Visit?) -> Amount {
   sales.sold_since(since, readings)
 }
 
+// The time of each read that's here, or that one here names as its previous.
+fn History.known_times(self) -> List<Moment> {
+  claim every at: Moment {
+    result.has(at) == any audit in @audits { audit.read_at == at or audit.previous_read_at == at }
+  }
+
+  @read_times + @previous_read_times
+}
+
+spec fn History.has_no_later_read(self, fill: Fill?) -> Bool {
+  fill is some(last)
+    and not @audits.is_empty()
+    and every audit in @audits { last.is_too_soon(audit.read_at, @known_times()) }
+}
+
+// Why none of this machine's counts can give a number, if there's such a reason.
+fn History.doubt(self, fill: Fill?) -> Doubt? {
+  claim result == if @has_no_later_read(fill) { some(Doubt.last_read_at_fill) } else { none }
+
+  if (try fill).is_too_soon(try @last_read_at, @known_times()) { :last_read_at_fill } else { none }
+}
+
 // The names in the operator's own order, and then the others, sorted.
 fn listed_first(listed: [Text], others: Set<Text>) -> List<Text> {
   claim every name: Text { result.has(name) == (listed.has(name) or others.has(name)) }
@@ -186,20 +217,32 @@ fn listed_first(listed: [Text], others: Set<Text>) -> List<Text> {
   names.keys()
 }
 
-spec fn History.has_line(self, line: Line, slots: Map<Text, Slot>, visit: Visit?) -> Bool {
+spec fn History.has_line(
+  self,
+  line: Line,
+  slots: Map<Text, Slot>,
+  visit: Visit?,
+  doubt: Doubt?,
+) -> Bool {
   line.capacity == slots.get(line.selection)?.capacity
     and line.product == (slots.get(line.selection)?.product else "")
-    and @has_sold(line.sold, line.selection, visit)
+    and line.sold == @sold(line.selection, visit).unless(doubt)
     and line.refill == sales.refill(line.sold, line.capacity)
     and line.has_higher_older_count
       == (@readings.get(line.selection) is some(own) and sales.has_higher_older_count(own))
 }
 
-fn History.line(self, selection: Str, slots: Map<Text, Slot>, visit: Visit?) -> Line {
-  claim result.selection == selection and @has_line(result, slots, visit)
+fn History.line(
+  self,
+  selection: Str,
+  slots: Map<Text, Slot>,
+  visit: Visit?,
+  doubt: Doubt?,
+) -> Line {
+  claim result.selection == selection and @has_line(result, slots, visit, doubt)
 
   slot = slots.get(selection)
-  sold = @sold(selection, visit)
+  sold = @sold(selection, visit).unless(doubt)
   capacity = slot?.capacity
   refill = sales.refill(sold, capacity)
   has_higher_older_count =
@@ -212,27 +255,52 @@ spec fn History.has_list(self, list: RefillList, slots: Map<Text, Slot>) -> Bool
   visit = list.fill?.visit(@read_times)
   list.location == @location
     and list.last_read_at == @last_read_at
-    and list.was_last_read_at_fill
-      == (visit is some(span) and @last_read_at is some(at) and span.from <= at <= span.to)
     and list.lines.map(line => line.selection) == listed_first(slots.keys(), @selections)
-    and every line in list.lines { @has_line(line, slots, visit) }
+    and every line in list.lines { @has_line(line, slots, visit, @doubt(list.fill)) }
 }
 
 fn History.list(self, machine: Str, slots: Map<Text, Slot>, fill: Fill?) -> RefillList {
   claim result.machine == machine and result.fill == fill and @has_list(result, slots)
 
   visit = fill?.visit(@read_times)
+  doubt = @doubt(fill)
   selections = listed_first(slots.keys(), @selections)
   RefillList {
     machine,
     location: @location,
     fill,
     last_read_at: @last_read_at,
-    was_last_read_at_fill: visit is some(span)
-      and @last_read_at is some(at)
-      and span.from <= at <= span.to,
-    lines: selections.map(selection => @line(selection, slots, visit)),
+    lines: selections.map(selection => @line(selection, slots, visit, doubt)),
   }
+}
+
+// The read was taken after the driver had left. With no time for the fill, it takes a later day, or
+// an earlier read on that day, to show it.
+spec fn is_after_the_visit(audit: Audit, fill: Fill, audits: [Audit]) -> Bool {
+  if fill.time is some(of_day) { return audit.read_at > fill.date.at(of_day) + 15m }
+  day = fill.date.start_of_day()
+  audit.read_at >= day + 24h or any other in audits {
+    other.machine == audit.machine
+      and (day <= other.read_at < audit.read_at - 15m
+        or (other.previous_read_at is some(named_at) and day <= named_at < audit.read_at - 15m))
+  }
+}
+
+proof fn a_number_takes_a_later_read(history: History, machine: Str, selection: Str, fill: Fill?) {
+  require every audit in history.audits { audit.machine == machine }
+
+  claim if history.sold(selection, fill?.visit(history.read_times)) is not :unknown(_)
+      and history.doubt(fill) is none {
+    fill is some(last)
+      and any audit in history.audits { is_after_the_visit(audit, last, history.audits) }
+  }
+
+  last = fill else return
+  last_read_at = history.last_read_at else return
+  visit = last.visit(history.read_times)
+  if history.sold(selection, visit) is :unknown(_) { return }
+  prove last_read_at >= visit.from
+  prove history.known_times().has(last_read_at)
 }
 
 // Every machine that's named anywhere gets a list, so a mistyped serial number shows up.
@@ -256,18 +324,6 @@ fn Fleet.machines(
 
 fn Fleet.read_or_filled(self, last_fills: Map<Text, Fill>) -> Set<Text> {
   Set.of(@histories.keys() + last_fills.keys())
-}
-
-// The read was taken after the driver had left. With no time for the fill, it takes a later day, or
-// an earlier read on that day, to show it.
-spec fn is_after_the_visit(audit: Audit, fill: Fill, audits: [Audit]) -> Bool {
-  if fill.time is some(of_day) { return audit.read_at > fill.date.at(of_day) + 15m }
-  day = fill.date.start_of_day()
-  audit.read_at >= day + 24h or any other in audits {
-    other.machine == audit.machine
-      and (day <= other.read_at < audit.read_at - 15m
-        or (other.previous_read_at is some(named_at) and day <= named_at < audit.read_at - 15m))
-  }
 }
 
 pub fn Fleet.refill_lists(
@@ -313,8 +369,24 @@ fn Fleet.list(
   slots: Map<Text, Map<Text, Slot>>,
   last_fills: Map<Text, Fill>,
 ) -> RefillList {
+  claim if result.lines.any(line => line.has_number()) {
+    last_fills.get(machine) is some(fill) and any audit in @audits {
+      audit.machine == machine and is_after_the_visit(audit, fill, @audits)
+    }
+  }
+
   no_history = History {}
   no_slots = Map<Text, Slot>()
   history = @histories.get(machine) else no_history
-  history.list(machine, slots.get(machine) else no_slots, last_fills.get(machine))
+  list = history.list(machine, slots.get(machine) else no_slots, last_fills.get(machine))
+  prove every line in list.lines {
+    if line.has_number() {
+      list.fill is some(fill)
+        and any audit in history.audits { is_after_the_visit(audit, fill, history.audits) }
+    }
+  } by {
+    a_number_takes_a_later_read(history, machine, line.selection, list.fill)
+  }
+
+  list
 }

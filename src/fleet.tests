@@ -60,6 +60,23 @@ test "reads with the same time give the same list in either order" {
   expect lists_for([first, second], "", "") == lists_for([second, first], "", "")
 }
 
+test "a read at the fill counts even if the record that names it has no selections" {
+  naming = Audit {
+    ..read_on("M1", 1, []),
+    read_at: moment("2027-01-01 08:50:00"),
+    previous_read_at: moment("2027-01-01 08:44:00"),
+  }
+
+  audits = [
+    Audit { ..read_on("M1", 1, [("A", 1)]), read_at: moment("2026-12-28 09:00:00") },
+    read_on("M1", 1, [("A", 4)]),
+  ]
+  expect refills(lists_for(audits[..] + [naming], "M1,A,9", "M1,2027-01-01")) == ["M1 A at_most(3)"]
+  unnamed = Audit { ..naming, previous_read_at: none }
+  expect refills(lists_for(audits[..] + [unnamed], "M1,A,9", "M1,2027-01-01"))
+    == ["M1 A unknown(last_read_at_fill)"]
+}
+
 fn report_on(machine: Machine) -> Text {
   var fleet = Fleet.new()
   for (file, _) in machine.records() {

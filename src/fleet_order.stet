@@ -28,10 +28,11 @@ proof fn same_audits_give_the_same_line(
   selection: Text,
   slots: Map<Text, Slot>,
   visit: Visit?,
+  doubt: Doubt?,
 ) {
   require same_audits(a.audits, b.audits)
 
-  claim a.line(selection, slots, visit) == b.line(selection, slots, visit)
+  claim a.line(selection, slots, visit, doubt) == b.line(selection, slots, visit, doubt)
 
   prove a.last_read_at == b.last_read_at
 
@@ -41,6 +42,15 @@ proof fn same_audits_give_the_same_line(
     prove sales.has_higher_older_count(left) == sales.has_higher_older_count(right)
     if visit is some(since) { sales.repeats_and_order_are_ignored(since, left, right) }
   }
+}
+
+proof fn same_audits_give_the_same_doubt(a: History, b: History, fill: Fill?) {
+  require same_audits(a.audits, b.audits)
+
+  claim a.doubt(fill) == b.doubt(fill)
+
+  prove a.last_read_at == b.last_read_at
+  prove every at: Moment { a.known_times().has(at) == b.known_times().has(at) }
 }
 
 proof fn same_audits_give_the_same_list(
@@ -55,6 +65,7 @@ proof fn same_audits_give_the_same_list(
   claim a.list(machine, slots, fill) == b.list(machine, slots, fill)
 
   prove a.last_read_at == b.last_read_at
+  prove a.location == b.location
 
   if fill is some(last) {
     fills.repeats_and_order_are_ignored(last, a.read_times, b.read_times)
@@ -62,10 +73,13 @@ proof fn same_audits_give_the_same_list(
 
   same_names_are_listed_alike(slots.keys(), a.selections, b.selections)
   visit = fill?.visit(a.read_times)
+  prove visit == fill?.visit(b.read_times)
+  doubt = a.doubt(fill)
+  same_audits_give_the_same_doubt(a, b, fill)
   prove every selection in listed_first(slots.keys(), a.selections) {
-    a.line(selection, slots, visit) == b.line(selection, slots, visit)
+    a.line(selection, slots, visit, doubt) == b.line(selection, slots, visit, doubt)
   } by {
-    same_audits_give_the_same_line(a, b, selection, slots, visit)
+    same_audits_give_the_same_line(a, b, selection, slots, visit, doubt)
   }
 }
 

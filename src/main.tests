@@ -76,9 +76,9 @@ test "a count that goes backward makes only that selection unknown" with scenari
   })
 }
 
-test "the list says when a number is only a limit, or is out of date" with scenarios {
+test "the list says when a number is only a limit, or can't be given" with scenarios {
   with_tool(() => {
-    expect refill("1").stdout.contains("09:00:00 (at the fill, so later sales are missing)\n")
+    expect refill("1").stdout.ends_with("{at_the_fill}\nTotal to load: unknown\n")
     expect refill("3").stdout.ends_with("no read at or before the fill\nTotal to load: unknown\n")
     write_file("fills", "machine,date\nM1,2027-01-02\n")
     expect refill("1 3").stdout
@@ -189,7 +189,7 @@ test "a refill with nothing to go on needs attention, and is never zero" with sc
       exit_code: 1,
       stdout: """
         Machine M1
-        Filled 2027-01-01, last read 2027-01-01 23:00:00 (at the fill, so later sales are missing)
+        Filled 2027-01-01, last read 2027-01-01 23:00:00
         Selection  Product  Capacity     Sold   Refill  Note
         10                        20  unknown  unknown  the first count at the fill is missing
         Total to load: unknown

@@ -66,13 +66,7 @@ fn heading(list: RefillList) -> Text {
     "no usable read"
   }
 
-  warning = if list.was_last_read_at_fill {
-    " (at the fill, so later sales are missing)"
-  } else {
-    ""
-  }
-
-  "Machine {printf.replace_control_chars(name)}\n{filled}, {last_read}{warning}\n"
+  "Machine {printf.replace_control_chars(name)}\n{filled}, {last_read}\n"
 }
 
 fn machine_text(list: RefillList) -> Text {

@@ -21,6 +21,7 @@ pub table Doubt      | message: Str {
   reads_disagree     | "two reads with the same time disagree"
   clock_set_back     | "the clock was set back since the fill"
   no_read_since_fill | "no read since the fill"
+  last_read_at_fill  | "the last read was at the fill"
   no_read_by_fill    | "no read at or before the fill"
   first_read_missing | "the first count at the fill is missing"
   never_read         | "no usable read of this machine"
@@ -461,6 +462,15 @@ pub fn has_higher_older_count(readings: [Reading]) -> Bool {
 
   latest = readings.max_by(reading => (reading.at, Int(reading.lifetime))) else return false
   readings.any(reading => reading.lifetime > latest.lifetime)
+}
+
+// A doubt about the whole machine takes away a number, and leaves any other doubt as it is.
+pub fn Amount.unless(self, doubt: Doubt?) -> Amount {
+  claim if self is :unknown(_) or doubt is none { result == self }
+  claim if result != self { result is :unknown(reason) and reason == doubt }
+  claim if doubt is not none { result is :unknown(_) }
+
+  if self is not :unknown(_) and doubt is some(reason) { :unknown(reason) } else { self }
 }
 
 // A slot can seem to sell more than it holds, if a fill wasn't recorded.
