@@ -326,6 +326,74 @@ test "when the last read was at the fill, sales that were unknown keep their not
   })
 }
 
+const never_set = "a read's clock was never set"
+
+fn never_set_message(location: Str) -> Text {
+  "refill: {location}: the clock was never set: the read is dated before 2010\n"
+}
+
+test "a new control board's read doesn't pass for an old one" with scenarios {
+  with_tool(() => {
+    write_cola_tables(2, "M1,2027-01-01,09:05\nM2,2027-01-01,10:05")
+    write_file("a", cola_read("M1", "270101*0900", 100) + cola_read("M1", "270103*0900", 109))
+    write_file("new-board", cola_read("M1", "000102*0900", 2))
+    write_file("b", cola_read("M2", "270101*1000", 50) + cola_read("M2", "270103*1000", 54))
+    first = unknown_list("M1", "2027-01-01 09:05:00", "2027-01-03 09:00:00", never_set)
+    second = exact_list("M2", "2027-01-01 10:05:00", "2027-01-03 10:00:00", 4)
+    expect refill("a new-board b") == CommandResult {
+      exit_code: 1,
+      stdout: "{first}\n{second}\n{one_problem}",
+      stderr: never_set_message("new-board:2"),
+    }
+  })
+}
+
+test "a clock was never set if it's before 2010, which outranks a read at the fill" with scenarios {
+  with_tool(() => {
+    write_cola_tables(2, "M1,2027-01-01,09:05\nM2,2027-01-01,09:05")
+    write_file("a", cola_read("M1", "270101*0900", 100) + cola_read("M1", "091231*2359", 2))
+    write_file("b", cola_read("M2", "100101*0000", 2) + cola_read("M2", "270101*0900", 100))
+    write_file("c", cola_read("M2", "270103*0900", 109))
+    first = unknown_list("M1", "2027-01-01 09:05:00", "2027-01-01 09:00:00", never_set)
+    second = exact_list("M2", "2027-01-01 09:05:00", "2027-01-03 09:00:00", 9)
+    expect refill("a b c") == CommandResult {
+      exit_code: 1,
+      stdout: "{first}\n{second}\n{one_problem}",
+      stderr: never_set_message("a:11"),
+    }
+  })
+}
+
+test "a read from before 2010 needs no counts, and leaves other notes alone" with scenarios {
+  with_tool(() => {
+    write_file("4", read_on(4, "2**2", "60**7"))
+    write_file("blank", dex("ID1*M1\nID5*19700101*0000"))
+    outcome = refill("blank 1 4")
+    expect outcome.stderr == never_set_message("blank:2")
+    expect outcome.stdout.contains("20  unknown  unknown  the lifetime count went backward\n")
+    expect outcome.stdout.contains("8  unknown  unknown  {never_set}\n")
+  })
+}
+
+test "a read from before 2010 is still a read, unless its record can't be used" with scenarios {
+  with_tool(() => {
+    write_file("new-board", dex("ID1*M1\nID5*000102*0900\nPA1*10\nPA2*2"))
+    stdout = refill("new-board").stdout
+    expect stdout.contains("last read 2000-01-02 09:00:00\n")
+    expect stdout.contains("20  unknown  unknown  no read since the fill\n")
+
+    write_file("odd", dex("ID1*M1\nID5*000102*0900\nPA1*10\nPA2*many"))
+    expect refill("1 3 odd").stdout == "{usual_list}\n{one_problem}"
+  })
+}
+
+test "a read that only names one from before 2010 is used as any other" with scenarios {
+  with_tool(() => {
+    write_file("1", dex("ID1*M1\nPA1*10\nPA2*100\nPA1*11\nPA2*50\nEA3**270101*0900**000102*0900"))
+    expect refill("1 3") == CommandResult { stdout: usual_list }
+  })
+}
+
 test "files that can't be used are reported, and the rest still count" with scenarios {
   with_tool(() => {
     write_file("odd", dex("ID1*M1\nPA1*10\nPA2*many"))
