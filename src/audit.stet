@@ -21,6 +21,9 @@ pub data Audit {
   counts: List<Counts>,
 }
 
+// 2010 began 14,610 days after 1970 did.
+pub spec fn Audit.is_before_2010(self) -> Bool { @read_at.seconds() < 14_610 * 86_400 }
+
 pub table Problem | message: Str {
   no_machine      | "it has no machine serial number (ID101)"
   two_machines    | "it names two machines"

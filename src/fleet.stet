@@ -360,6 +360,13 @@ pub fn Fleet.refill_lists(
     }
   }
 
+  // Nor is there one for a machine with a read that's dated before 2010.
+  claim every list in result {
+    if list.lines.any(line => line.has_number()) {
+      every audit in @audits { audit.machine != list.machine or not audit.is_before_2010() }
+    }
+  }
+
   @machines(slots, last_fills).map(machine => @list(machine, slots, last_fills))
 }
 

@@ -19,6 +19,8 @@ const needs_attention: u8 = 1
 const bad_input: u8 = 2
 const output_lost: u8 = 3
 
+const clock_never_set = "the clock was never set: the read is dated before 2010"
+
 // Prints refill lists from EVA-DTS audit files.
 data Options {
   // CSV with the columns machine, selection, capacity and, optionally, product
@@ -60,6 +62,13 @@ fn add_pieces(edit machines: Fleet, file_name: Str, pieces: [Piece]) -> List<Tex
   claim every piece in pieces {
     if piece is :damaged(damage) {
       result.has(located(file_name, damage.first_line, damage.message()))
+    }
+  }
+
+  // A read that's dated before 2010 is reported too, at its record's first line.
+  claim every piece in pieces {
+    if piece is :verified(record) and audit.parse(record) returns read and read.is_before_2010() {
+      result.has(located(file_name, record.line, clock_never_set))
     }
   }
 
