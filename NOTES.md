@@ -1,6 +1,9 @@
 # Notes
 
 ## Open questions
+- **Does a read from before 2010 count if it's only named, as another record's previous read?** Taken
+  as no, since the rule speaks of a record's own date, and a machine whose clock has been set can
+  still name such a read.
 - **What if a read at the fill is missing, and no record that's here names it?** That happens when
   two in a row are lost, the next lacks the selection, or the machine leaves out EA305 and EA306. If
   a later read was also at the fill (the same day, or within 15 minutes of a fill with a time), it
@@ -15,9 +18,7 @@
   the two, so it errs toward loading too much.
 - **Does a lifetime count that went backward before the last fill still make the refill unknown?**
   Taken as no. A drop counts from the read that the refill is measured from. Otherwise one replaced
-  control board would leave a machine unknown for as long as its old files are kept. But a new board
-  that also resets the clock, and names no previous read, makes the newest record look old. Its drop
-  is then missed with no warning, against rule 5. Should reads with dates such as 2000 be reported?
+  control board would leave a machine unknown for as long as its old files are kept.
 - **What if no read was taken at the fill?** The counts can't say which sales came before it. The
   refill is then given as "up to N", which errs toward loading too much, or as unknown if there's
   nothing to measure from.
@@ -34,6 +35,8 @@
 6. I'm never told to load more than a slot holds, or less than nothing.
 7. A refill that can't be worked out is shown as unknown, and never as zero.
 8. I'm never given a number for a machine that hasn't been read again since it was filled.
+9. I'm never given a number for a machine with a read dated before 2010, and I'm told where that
+   record is.
 
 ## Other rules
 - Serial numbers and selections are compared as they're written, apart from spaces around them, so
@@ -54,8 +57,9 @@
 - If a read is dated before the fill but names one from the fill on as its previous, the clock was
   set back. The refill is then unknown until the next fill, or until that record is taken out. It's
   also unknown if a read names one from the fill on that has a later date and a higher count.
-- If any other read from before the fill has a higher count than the latest, the refill stands, with
-  a note to check the machine's clock.
+- If any other read from before the fill, but from 2010 on, has a higher count than the latest, the
+  refill stands, with a note to check the machine's clock.
+- Each copy of a record from before 2010 is reported, and counts as a problem.
 - A record with no checksum is left out and reported, and so are lines outside any record, and a
   record whose checksum is good but whose serial number, time or counts can't be read.
 - Blanks, NULs, end-of-file marks and byte-order marks between records are ignored.

@@ -2,6 +2,8 @@
 import time
 import ./records { Verified, field }
 
+const earliest_real_time = time.parse("2010-01-01T00:00:00Z") else panic("it's a valid time")
+
 pub type Count = Int where it >= 0
 
 // The two counters have different types, so using one in place of the other doesn't compile.
@@ -23,6 +25,14 @@ pub data Audit {
 
 // 2010 began 14,610 days after 1970 did.
 pub spec fn Audit.is_before_2010(self) -> Bool { @read_at.seconds() < 14_610 * 86_400 }
+
+// A new control board starts its clock at some such date as 2000. Nothing in the files can say when
+// its reads were really taken.
+pub fn Audit.is_clock_unset(self) -> Bool {
+  claim result == @is_before_2010()
+
+  @read_at < earliest_real_time
+}
 
 pub table Problem | message: Str {
   no_machine      | "it has no machine serial number (ID101)"

@@ -54,6 +54,7 @@ type History {
   audits: ProofOnly<List<Audit>> = proof_only([]),
   read_times: List<Moment> = [],
   previous_read_times: List<Moment> = [],
+  has_unset_clock: Bool = false,
   readings: Map<Text, List<Reading>> = Map(),
   last_read_at: Moment? = none,
   location: Text = "",
@@ -78,6 +79,9 @@ type History {
   claim every audit in @audits {
     if audit.previous_read_at is some(at) { @previous_read_times.has(at) }
   }
+
+  // One read from before 2010 is enough, wherever it comes among the others.
+  claim @has_unset_clock == any audit in @audits { audit.is_before_2010() }
 
   // `location` and `selections` come from the reads at `last_read_at`, which are the latest.
   claim every audit in @audits { @last_read_at is some(last) and audit.read_at <= last }
@@ -129,6 +133,7 @@ fn History.add(edit self, audit: Audit) {
   @audits = proof_only(@audits + [audit])
   @read_times.push(audit.read_at)
   if audit.previous_read_at is some(at) { @previous_read_times.push(at) }
+  if audit.is_clock_unset() { @has_unset_clock = true }
   for done, counts in audit.counts {
     invariant every selection, own in @readings {
       own.size > 0 and every reading in own { comes_from(reading, selection, @audits) }
@@ -202,8 +207,16 @@ spec fn History.has_no_later_read(self, fill: Fill?) -> Bool {
 
 // Why none of this machine's counts can give a number, if there's such a reason.
 fn History.doubt(self, fill: Fill?) -> Doubt? {
-  claim result == if @has_no_later_read(fill) { some(Doubt.last_read_at_fill) } else { none }
+  claim result
+    == if @audits.any(audit => audit.is_before_2010()) {
+      some(Doubt.clock_never_set)
+    } else if @has_no_later_read(fill) {
+      some(Doubt.last_read_at_fill)
+    } else {
+      none
+    }
 
+  if @has_unset_clock { return :clock_never_set }
   if (try fill).is_too_soon(try @last_read_at, @known_times()) { :last_read_at_fill } else { none }
 }
 

@@ -42,7 +42,8 @@ fn read_table<T: Owned, E: Shown>(file: cli.File, parse: fn(Str) -> T fails E) -
 
 fn located(file_name: Str, line: Int, message: Str) -> Text { "{file_name}:{line}: {message}" }
 
-// Adds the good records, and returns a problem for each of the other pieces, with its location.
+// Adds the good records. Returns a problem, with its location, for each of the other pieces and
+// each read whose clock was never set.
 fn add_pieces(edit machines: Fleet, file_name: Str, pieces: [Piece]) -> List<Text> {
   // Only a verified record adds a read, and every one that can be read does.
   claim every read in machines.audits {
@@ -57,8 +58,9 @@ fn add_pieces(edit machines: Fleet, file_name: Str, pieces: [Piece]) -> List<Tex
 
   claim (old machines.audits).is_prefix_of(machines.audits)
 
-  // Nothing is left out without a word.
-  claim machines.audits.size + result.size == old machines.audits.size + pieces.size
+  // Nothing is left out without a word: each piece is one read from 2010 on, or else one problem.
+  claim machines.audits.count(read => not read.is_before_2010()) + result.size
+    == (old machines.audits).count(read => not read.is_before_2010()) + pieces.size
   claim every piece in pieces {
     if piece is :damaged(damage) {
       result.has(located(file_name, damage.first_line, damage.message()))
@@ -76,8 +78,16 @@ fn add_pieces(edit machines: Fleet, file_name: Str, pieces: [Piece]) -> List<Tex
   for piece in pieces {
     match piece {
       :damaged(damage) => problems.push(located(file_name, damage.first_line, damage.message()))
-      :verified(record) => machines.add(audit.parse(record)) catch e {
-        problems.push(located(file_name, e.line, "left out the record: {e.problem.message}"))
+      :verified(record) => {
+        read = audit.parse(record) catch e {
+          problems.push(located(file_name, e.line, "left out the record: {e.problem.message}"))
+          continue
+        }
+
+        machines.add(read)
+        if read.is_clock_unset() {
+          problems.push(located(file_name, record.line, clock_never_set))
+        }
       }
     }
   }

@@ -86,9 +86,9 @@ test "the list says when a number is only a limit, or can't be given" with scena
   })
 }
 
-test "a read from a machine whose clock was reset doesn't go unnoticed" with scenarios {
+test "a higher count from a clock that was reset to 2010 or later gets a warning" with scenarios {
   with_tool(() => {
-    write_file("reset", dex("ID1*M1\nID5*000101*0005\nPA1*10\nPA2*115\nPA1*11\nPA2*53"))
+    write_file("reset", dex("ID1*M1\nID5*100101*0005\nPA1*10\nPA2*115\nPA1*11\nPA2*53"))
     warning = "an older read has a higher count: is the clock right?"
     expect refill("1 3 reset")
       == CommandResult { stdout: usual_list.replace("9\n", "9  {warning}\n") }

@@ -20,6 +20,7 @@ pub table Doubt      | message: Str {
   went_backward      | "the lifetime count went backward"
   reads_disagree     | "two reads with the same time disagree"
   clock_set_back     | "the clock was set back since the fill"
+  clock_never_set    | "a read's clock was never set"
   no_read_since_fill | "no read since the fill"
   last_read_at_fill  | "the last read was at the fill"
   no_read_by_fill    | "no read at or before the fill"
