@@ -4,27 +4,10 @@
 - **Does a read from before 2010 count if it's only named, as another record's previous read?** Taken
   as no, since the rule speaks of a record's own date, and a machine whose clock has been set can
   still name such a read.
-- **What if a read at the fill is missing, and no record that's here names it?** That happens when
-  two in a row are lost, the next lacks the selection, or the machine leaves out EA305 and EA306. If
-  a later read was also at the fill (the same day, or within 15 minutes of a fill with a time), it
-  passes for the missing one, and the sales between the two are left out, against rule 2. Giving
-  each fill a time narrows it to 15 minutes. Should a fill with no time always be measured from
-  the day before or earlier, as "up to"? That would be safe, but would often load too much.
-- **Should the count since the last read be trusted to recover a lost read at the fill?** It is, so
-  if someone reset it by hand, "up to" is too small: 2, say, where 9 were sold. The last lifetime
-  count before the fill would always be enough, but adds the sales from before the fill.
-- **Should a lost read that was nearer to a timed fill make the number "up to"?** It doesn't if an
-  earlier one within 15 minutes is here. The number then looks exact, but includes the sales between
-  the two, so it errs toward loading too much.
-- **Does a lifetime count that went backward before the last fill still make the refill unknown?**
-  Taken as no. A drop counts from the read that the refill is measured from. Otherwise one replaced
-  control board would leave a machine unknown for as long as its old files are kept.
-- **What if no read was taken at the fill?** The counts can't say which sales came before it. The
-  refill is then given as "up to N", which errs toward loading too much, or as unknown if there's
-  nothing to measure from.
-- **Do free and test vends need refilling?** The spec speaks of sales, so only paid vends count.
-- **Do the operator's machines write EVA-DTS as it's read here?** The format was written from memory,
-  with no copy of the standard and no real machine's file. Try some real files first.
+- **What if a fill with no time was really at the last of that day's reads?** With reads at 09:00 and
+  17:00 and a fill at 17:00, the second passes for a later read, and the list has a number, which sits
+  badly with rule 8. The files look the same as for a fill at 09:00, where a number is wanted. Giving
+  the fill a time settles it.
 
 ## Rules that must always hold
 1. The count since the last read is never taken for the lifetime count, or the other way around.
