@@ -135,9 +135,10 @@ pub fn Fill.is_too_soon(self, read_at: Moment, known_times: [Moment]) -> Bool {
   that_day.min_by(at => at) is some(first) and read_at <= first + leeway
 }
 
-// Repeating a read, or changing the order of the reads, doesn't move the visit.
+// Repeating a read, or changing the order of the reads, doesn't move the visit or its 15 minutes.
 pub proof fn repeats_and_order_are_ignored(fill: Fill, a: [Moment], b: [Moment]) {
   require (every at in a { b.has(at) }), (every at in b { a.has(at) })
 
   claim fill.visit(a) == fill.visit(b)
+  claim every read_at: Moment { fill.is_too_soon(read_at, a) == fill.is_too_soon(read_at, b) }
 }

@@ -52,7 +52,10 @@ proof fn same_audits_give_the_same_doubt(a: History, b: History, fill: Fill?) {
   prove a.last_read_at == b.last_read_at
   prove a.has_unset_clock == b.has_unset_clock
   prove every at: Moment { a.known_times().has(at) == b.known_times().has(at) }
-  prove a.has_no_later_read(fill) == b.has_no_later_read(fill)
+
+  if fill is some(last) {
+    fills.repeats_and_order_are_ignored(last, a.known_times(), b.known_times())
+  }
 }
 
 proof fn same_audits_give_the_same_list(
