@@ -49,8 +49,6 @@ proof fn same_audits_give_the_same_doubt(a: History, b: History, fill: Fill?) {
 
   claim a.doubt(fill) == b.doubt(fill)
 
-  prove a.last_read_at == b.last_read_at
-  prove a.has_unset_clock == b.has_unset_clock
   prove every at: Moment { a.known_times().has(at) == b.known_times().has(at) }
 
   if fill is some(last) {
