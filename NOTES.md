@@ -1,13 +1,10 @@
 # Notes
 
 ## Open questions
-- **Does a read from before 2010 count if it's only named, as another record's previous read?** Taken
-  as no, since the rule speaks of a record's own date, and a machine whose clock has been set can
-  still name such a read.
-- **What if a fill with no time was really at the last of that day's reads?** With reads at 09:00 and
-  17:00 and a fill at 17:00, the second passes for a later read, and the list has a number, which sits
-  badly with rule 8. The files look the same as for a fill at 09:00, where a number is wanted. Giving
-  the fill a time settles it.
+- **Should there be a Load if the clock was set back, and no read is dated from the fill on?** A
+  record can name a read from after the fill as its previous, while every record that's here is dated
+  before it. Sold then says `no read since the fill`, so it's counted as 0 and Load has a number, as
+  the ticket's words have it, although the rate goes by a clock that's known to be wrong.
 
 ## Rules that must always hold
 1. The count since the last read is never taken for the lifetime count, or the other way around.
@@ -17,9 +14,15 @@
 5. If a lifetime count has gone backward since the fill, that selection's refill is unknown.
 6. I'm never told to load more than a slot holds, or less than nothing.
 7. A refill that can't be worked out is shown as unknown, and never as zero.
-8. I'm never given a number for a machine that hasn't been read again since it was filled.
+8. I'm never given a number in Sold or Refill for a machine that hasn't been read again since it was
+   filled.
 9. I'm never given a number for a machine with a read dated before 2010, and I'm told where that
    record is.
+10. A forecast never passes for a count: it always says "about", and never changes Sold or Refill.
+11. A Load with a number is never more than the slot holds, or less than a number in Refill, and a
+    later visit never lowers it.
+12. The truck counts every line exactly once, so it agrees with the machines' totals, unknown
+    selections included.
 
 ## Other rules
 - Serial numbers and selections are compared as they're written, apart from spaces around them, so
@@ -50,3 +53,7 @@
 - A two-digit year is in the 2000s. Times have no time zone or daylight saving.
 - A selection that's listed twice in the capacities stops the run.
 - Of two fills on the same day, one with a time is preferred to one without.
+- A visit's time is hours and minutes, from 00:00 to 23:59. One with seconds or a zone is refused.
+- A machine with no known selections adds nothing to the truck, and still makes the exit code 1. A
+  truck with no lines at all is unknown.
+- A product that's really named `(no product)` is kept apart from the lines that have none.
