@@ -62,3 +62,47 @@ test "every four reads on these days give the rate that the rule does" {
   for _ in 0..4 { reads.push((each(0, 1, 28, 29), each(0, 1, 3))) }
   expect rate_of(reads) == plain_rate(reads)
 }
+
+fn days_ahead(days: Int) -> Outlook {
+  Outlook { start: day(40), visit_at: day(40 + days), has_unset_clock: false }
+}
+
+fn nine_a_fortnight() -> List<Reading> { readings_on([(26, 50), (40, 59)]) }
+
+test "a load is what's sold plus the expected sales, rounded up once, as far as the slot holds" {
+  expect load(:exactly(3), 20, nine_a_fortnight(), days_ahead(0)) == :about(3)
+  expect load(:exactly(3), 20, nine_a_fortnight(), days_ahead(7)) == :about(8)
+  expect load(:at_most(3), 20, nine_a_fortnight(), days_ahead(14)) == :about(12)
+  expect load(:exactly(3), 11, nine_a_fortnight(), days_ahead(14)) == :about(11)
+  expect load(:exactly(3), 0, nine_a_fortnight(), days_ahead(14)) == :about(0)
+  a_second_more = Outlook { ..days_ahead(0), visit_at: day(54) + 1s }
+  expect load(:exactly(3), 20, nine_a_fortnight(), a_second_more) == :about(13)
+}
+
+test "only a machine that hasn't been read since its fill is taken to have sold nothing" {
+  doubt = each(Doubt.all)
+  found = load(:unknown(doubt), 20, nine_a_fortnight(), days_ahead(7))
+  if doubt is :last_read_at_fill | :no_read_since_fill {
+    expect found == :about(5)
+  } else {
+    expect found == :unknown(doubt)
+  }
+}
+
+test "an unknown load gives the first reason that holds" {
+  unset = Outlook { ..days_ahead(-1), has_unset_clock: true }
+  unread: Amount = :unknown(:no_read_since_fill)
+  expect load(:unknown(:went_backward), none, [], unset) == :unknown(:went_backward)
+  expect load(unread, none, [], unset) == :unknown(:clock_never_set)
+  expect load(unread, none, [], days_ahead(-1)) == :unknown(:no_capacity)
+  expect load(unread, 20, [], days_ahead(-1)) == :unknown(:visit_in_past)
+  expect load(unread, 20, [], days_ahead(0)) == :unknown(:too_little_history)
+}
+
+test "the largest counts and the most distant visit stay exact" {
+  most = Int.max_value()
+  fastest = readings_on([(39, 0), (40, most)])
+  expect load(:exactly(most), most, fastest, days_ahead(2_900_000)) == :about(most)
+  expect load(:exactly(0), most, readings_on([(38, 0), (40, most)]), days_ahead(1))
+    == :about(most / 2 + 1)
+}

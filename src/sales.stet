@@ -29,6 +29,8 @@ pub table Doubt      | message: Str {
   never_filled       | "no fill recorded"
   not_counted        | "no lifetime count in the latest read"
   no_capacity        | "no capacity given"
+  visit_in_past      | "the visit is in the past"
+  too_little_history | "too little history"
 }
 
 pub type Amount = exactly(Count) | at_most(Count) | unknown(Doubt)
