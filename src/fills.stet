@@ -15,6 +15,11 @@ pub fn Fill.when(self) -> Text {
   if @time is some(of_day) { "{@date} {of_day}" } else { "{@date}" }
 }
 
+// A fill with no time may have been as early as 00:00.
+pub fn Fill.earliest(self) -> Moment {
+  if @time is some(of_day) { @date.at(of_day) } else { @date.start_of_day() }
+}
+
 // On the same day, a fill with a time is preferred to one without.
 fn Fill.rank(self) -> (Int, Int) { (@date.day_number(), @time?.ms_since_midnight() else -1) }
 

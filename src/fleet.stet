@@ -4,6 +4,7 @@ part fleet_order
 import ./audit { Audit, Count, Counts }
 import ./capacities { Slot }
 import ./fills { Fill }
+import ./forecast { Load, Outlook }
 import ./sales { Amount, Doubt, Reading, Visit }
 
 pub data Line {
@@ -12,10 +13,16 @@ pub data Line {
   capacity: Count?,
   sold: Amount,
   refill: Amount,
+  load: Load?,  // There's one if a visit was given.
   has_higher_older_count: Bool,
 }
 
 spec fn Line.has_number(self) -> Bool { @sold is not :unknown(_) or @refill is not :unknown(_) }
+
+// With a visit, this goes by Load in place of Refill.
+fn Line.is_known(self) -> Bool {
+  if @load is some(load) { load is :about(_) } else { @refill is not :unknown(_) }
+}
 
 pub data RefillList {
   machine: Text,
@@ -26,7 +33,7 @@ pub data RefillList {
 }
 
 pub fn RefillList.is_complete(self) -> Bool {
-  not @lines.is_empty() and @lines.all(line => line.refill is not :unknown(_))
+  not @lines.is_empty() and @lines.all(line => line.is_known())
 }
 
 spec fn is_reading_of(reading: Reading, audit: Audit, counts: Counts) -> Bool {
@@ -220,6 +227,26 @@ fn History.doubt(self, fill: Fill?) -> Doubt? {
   if (try fill).is_too_soon(try @last_read_at, @known_times()) { :last_read_at_fill } else { none }
 }
 
+fn History.load(
+  self,
+  selection: Str,
+  sold: Amount,
+  capacity: Count?,
+  fill: Fill?,
+  next_visit_at: Moment,
+) -> Load {
+  last_read_at = @last_read_at else return :unknown(:never_read)
+  filled_at = fill?.earliest() else return :unknown(:never_filled)
+  readings = @readings.get(selection) else return :unknown(:not_counted)
+  outlook = Outlook {
+    start: max(last_read_at, filled_at),
+    visit_at: next_visit_at,
+    has_unset_clock: @has_unset_clock,
+  }
+
+  forecast.load(sold, capacity, readings, outlook)
+}
+
 // The names in the operator's own order, and then the others, sorted.
 fn listed_first(listed: [Text], others: Set<Text>) -> List<Text> {
   claim every name: Text { result.has(name) == (listed.has(name) or others.has(name)) }
@@ -236,11 +263,15 @@ spec fn History.has_line(
   slots: Map<Text, Slot>,
   visit: Visit?,
   doubt: Doubt?,
+  fill: Fill?,
+  next_visit_at: Moment?,
 ) -> Bool {
   line.capacity == slots.get(line.selection)?.capacity
     and line.product == (slots.get(line.selection)?.product else "")
     and line.sold == @sold(line.selection, visit).unless(doubt)
     and line.refill == sales.refill(line.sold, line.capacity)
+    and line.load
+      == next_visit_at.map(at => @load(line.selection, line.sold, line.capacity, fill, at))
     and line.has_higher_older_count
       == (@readings.get(line.selection) is some(own) and sales.has_higher_older_count(own))
 }
@@ -251,29 +282,56 @@ fn History.line(
   slots: Map<Text, Slot>,
   visit: Visit?,
   doubt: Doubt?,
+  fill: Fill?,
+  next_visit_at: Moment?,
 ) -> Line {
-  claim result.selection == selection and @has_line(result, slots, visit, doubt)
+  claim result.selection == selection
+    and @has_line(result, slots, visit, doubt, fill, next_visit_at)
 
   slot = slots.get(selection)
   sold = @sold(selection, visit).unless(doubt)
   capacity = slot?.capacity
   refill = sales.refill(sold, capacity)
+  load = next_visit_at.map(at => @load(selection, sold, capacity, fill, at))
   has_higher_older_count =
     @readings.get(selection) is some(readings) and sales.has_higher_older_count(readings)
-  Line { selection, product: slot?.product else "", capacity, sold, refill, has_higher_older_count }
+  Line {
+    selection,
+    product: slot?.product else "",
+    capacity,
+    sold,
+    refill,
+    load,
+    has_higher_older_count,
+  }
 }
 
 // There's one line for each selection that has a slot or is in the latest read.
-spec fn History.has_list(self, list: RefillList, slots: Map<Text, Slot>) -> Bool {
+spec fn History.has_list(
+  self,
+  list: RefillList,
+  slots: Map<Text, Slot>,
+  next_visit_at: Moment?,
+) -> Bool {
   visit = list.fill?.visit(@read_times)
   list.location == @location
     and list.last_read_at == @last_read_at
     and list.lines.map(line => line.selection) == listed_first(slots.keys(), @selections)
-    and every line in list.lines { @has_line(line, slots, visit, @doubt(list.fill)) }
+    and every line in list.lines {
+      @has_line(line, slots, visit, @doubt(list.fill), list.fill, next_visit_at)
+    }
 }
 
-fn History.list(self, machine: Str, slots: Map<Text, Slot>, fill: Fill?) -> RefillList {
-  claim result.machine == machine and result.fill == fill and @has_list(result, slots)
+fn History.list(
+  self,
+  machine: Str,
+  slots: Map<Text, Slot>,
+  fill: Fill?,
+  next_visit_at: Moment?,
+) -> RefillList {
+  claim result.machine == machine
+    and result.fill == fill
+    and @has_list(result, slots, next_visit_at)
 
   visit = fill?.visit(@read_times)
   doubt = @doubt(fill)
@@ -283,7 +341,7 @@ fn History.list(self, machine: Str, slots: Map<Text, Slot>, fill: Fill?) -> Refi
     location: @location,
     fill,
     last_read_at: @last_read_at,
-    lines: selections.map(selection => @line(selection, slots, visit, doubt)),
+    lines: selections.map(selection => @line(selection, slots, visit, doubt, fill, next_visit_at)),
   }
 }
 
@@ -343,6 +401,7 @@ pub fn Fleet.refill_lists(
   self,
   slots: Map<Text, Map<Text, Slot>>,
   last_fills: Map<Text, Fill>,
+  next_visit_at: Moment? = none,
 ) -> List<RefillList> {
   claim result.map(list => list.machine) == @machines(slots, last_fills)
 
@@ -352,6 +411,7 @@ pub fn Fleet.refill_lists(
       and (@histories.get(list.machine) else History {}).has_list(
         list,
         slots.get(list.machine) else Map(),
+        next_visit_at,
       )
   }
 
@@ -364,7 +424,7 @@ pub fn Fleet.refill_lists(
     }
   }
 
-  // There's no number for a machine that hasn't been read again since it was filled.
+  // Sold and Refill have no number for a machine that hasn't been read again since it was filled.
   claim every list in result {
     if list.lines.any(line => line.has_number()) {
       last_fills.get(list.machine) is some(fill) and any audit in @audits {
@@ -380,7 +440,7 @@ pub fn Fleet.refill_lists(
     }
   }
 
-  @machines(slots, last_fills).map(machine => @list(machine, slots, last_fills))
+  @machines(slots, last_fills).map(machine => @list(machine, slots, last_fills, next_visit_at))
 }
 
 fn Fleet.list(
@@ -388,6 +448,7 @@ fn Fleet.list(
   machine: Str,
   slots: Map<Text, Map<Text, Slot>>,
   last_fills: Map<Text, Fill>,
+  next_visit_at: Moment?,
 ) -> RefillList {
   claim if result.lines.any(line => line.has_number()) {
     last_fills.get(machine) is some(fill) and any audit in @audits {
@@ -398,7 +459,8 @@ fn Fleet.list(
   no_history = History {}
   no_slots = Map<Text, Slot>()
   history = @histories.get(machine) else no_history
-  list = history.list(machine, slots.get(machine) else no_slots, last_fills.get(machine))
+  list =
+    history.list(machine, slots.get(machine) else no_slots, last_fills.get(machine), next_visit_at)
   prove every line in list.lines {
     if line.has_number() {
       list.fill is some(fill)

@@ -29,10 +29,13 @@ proof fn same_audits_give_the_same_line(
   slots: Map<Text, Slot>,
   visit: Visit?,
   doubt: Doubt?,
+  fill: Fill?,
+  next_visit_at: Moment?,
 ) {
   require same_audits(a.audits, b.audits)
 
-  claim a.line(selection, slots, visit, doubt) == b.line(selection, slots, visit, doubt)
+  claim a.line(selection, slots, visit, doubt, fill, next_visit_at)
+    == b.line(selection, slots, visit, doubt, fill, next_visit_at)
 
   prove a.last_read_at == b.last_read_at
 
@@ -62,10 +65,11 @@ proof fn same_audits_give_the_same_list(
   machine: Text,
   slots: Map<Text, Slot>,
   fill: Fill?,
+  next_visit_at: Moment?,
 ) {
   require same_audits(a.audits, b.audits)
 
-  claim a.list(machine, slots, fill) == b.list(machine, slots, fill)
+  claim a.list(machine, slots, fill, next_visit_at) == b.list(machine, slots, fill, next_visit_at)
 
   prove a.last_read_at == b.last_read_at
   prove a.location == b.location
@@ -80,9 +84,10 @@ proof fn same_audits_give_the_same_list(
   doubt = a.doubt(fill)
   same_audits_give_the_same_doubt(a, b, fill)
   prove every selection in listed_first(slots.keys(), a.selections) {
-    a.line(selection, slots, visit, doubt) == b.line(selection, slots, visit, doubt)
+    a.line(selection, slots, visit, doubt, fill, next_visit_at)
+      == b.line(selection, slots, visit, doubt, fill, next_visit_at)
   } by {
-    same_audits_give_the_same_line(a, b, selection, slots, visit, doubt)
+    same_audits_give_the_same_line(a, b, selection, slots, visit, doubt, fill, next_visit_at)
   }
 }
 
@@ -92,10 +97,12 @@ proof fn each_machine_gets_the_same_list(
   machine: Text,
   slots: Map<Text, Map<Text, Slot>>,
   last_fills: Map<Text, Fill>,
+  next_visit_at: Moment?,
 ) {
   require same_audits(a.audits, b.audits)
 
-  claim a.list(machine, slots, last_fills) == b.list(machine, slots, last_fills)
+  claim a.list(machine, slots, last_fills, next_visit_at)
+    == b.list(machine, slots, last_fills, next_visit_at)
 
   prove a.histories.has(machine) == b.histories.has(machine)
 
@@ -103,7 +110,14 @@ proof fn each_machine_gets_the_same_list(
     prove every audit in left.audits { right.audits.has(audit) }
     prove every audit in right.audits { left.audits.has(audit) }
     own_slots = slots.get(machine) else Map()
-    same_audits_give_the_same_list(left, right, machine, own_slots, last_fills.get(machine))
+    same_audits_give_the_same_list(
+      left,
+      right,
+      machine,
+      own_slots,
+      last_fills.get(machine),
+      next_visit_at,
+    )
   }
 }
 
@@ -112,10 +126,12 @@ pub proof fn repeats_and_order_are_ignored(
   b: Fleet,
   slots: Map<Text, Map<Text, Slot>>,
   last_fills: Map<Text, Fill>,
+  next_visit_at: Moment?,
 ) {
   require same_audits(a.audits, b.audits)
 
-  claim a.refill_lists(slots, last_fills) == b.refill_lists(slots, last_fills)
+  claim a.refill_lists(slots, last_fills, next_visit_at)
+    == b.refill_lists(slots, last_fills, next_visit_at)
 
   prove every machine: Text { a.histories.has(machine) == b.histories.has(machine) }
 
@@ -126,8 +142,9 @@ pub proof fn repeats_and_order_are_ignored(
   )
   prove a.machines(slots, last_fills) == b.machines(slots, last_fills)
   prove every machine in a.machines(slots, last_fills) {
-    a.list(machine, slots, last_fills) == b.list(machine, slots, last_fills)
+    a.list(machine, slots, last_fills, next_visit_at)
+      == b.list(machine, slots, last_fills, next_visit_at)
   } by {
-    each_machine_gets_the_same_list(a, b, machine, slots, last_fills)
+    each_machine_gets_the_same_list(a, b, machine, slots, last_fills, next_visit_at)
   }
 }

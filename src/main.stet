@@ -1,4 +1,4 @@
-// refill --capacities FILE --fills FILE AUDIT...
+// refill --capacities FILE --fills FILE [--visit WHEN] AUDIT...
 //
 // Reads vending machine audit files, and prints a refill list for each machine.
 import cli
@@ -8,6 +8,7 @@ import ./audit
 import ./capacities
 import ./fills
 import ./fleet { Fleet }
+import ./next_visit { NextVisit }
 import ./records { Piece }
 import ./report
 
@@ -25,13 +26,14 @@ const clock_never_set = "the clock was never set: the read is dated before 2010"
 data Options {
   // CSV with the columns machine, selection, capacity and, optionally, product
   capacities: cli.File,
-  fills: cli.File,  // CSV with the columns machine, date and, optionally, time
+  fills: cli.File,    // CSV with the columns machine, date and, optionally, time
+  visit: NextVisit?,  // forecast what to load on a date, or at a time such as 2027-01-08T09:00
   audits: AuditFiles,
 }
 
 type AuditFiles = List<cli.File> where it.size > 0
 
-Options is cli.Cli { audits as "AUDIT" }
+Options is cli.Cli { visit as "--visit WHEN", audits as "AUDIT" }
 
 type BadTable { message: Text }
 
@@ -118,8 +120,8 @@ fn run(options: Options) -> u8 {
     }
   }
 
-  lists = machines.refill_lists(slots, last_fills)
-  io.with_stdout(add => add(report.text(lists, problem_count))) catch e {
+  lists = machines.refill_lists(slots, last_fills, options.visit?.at)
+  io.with_stdout(add => add(report.text(lists, problem_count, options.visit))) catch e {
     complain("the output is incomplete: {e.unquoted()}")
     return output_lost
   }

@@ -441,6 +441,68 @@ test "a reader that goes away ends the tool with 141" with scenarios {
   })
 }
 
+test "a visit adds a Load to each line, and the total and exit code go by it" with scenarios {
+  with_tool(() => {
+    outcome = refill("--visit 2027-01-05T09:00 1 3")
+    expect outcome.exit_code == 0 and outcome.stdout.starts_with("""
+      Machine M1 (Lobby)
+      Filled 2027-01-01, last read 2027-01-03 09:00:00
+      Selection  Product  Capacity  Sold  Refill      Load  Note
+      10         Cola           20     9       9  about 18
+      11         Chips           8     3       3   about 6
+      Total to load: about 24
+
+      """)
+
+    // Every Refill has a number, and no Load does.
+    past = refill("--visit 2027-01-02 1 3")
+    expect past.exit_code == 1
+    expect past.stdout.contains("3  unknown  the visit is in the past\nTotal to load: unknown\n")
+
+    // Every Load has a number, and no Refill does.
+    write_file("fills", "machine,date\nM1,2027-01-03\n")
+    unread = refill("--visit 2027-01-05T09:00 1 3")
+    expect unread.exit_code == 0
+    expect unread.stdout.contains("about 3  {at_the_fill}\nTotal to load: about 12\n")
+  })
+}
+
+test "a Load with a number leaves the line's note as it was" with scenarios {
+  with_tool(() => {
+    write_file("0", dex("ID1*M1\nPA1*10\nPA2*500\nID5*261220*0900"))
+    write_file("3", read_on(3, "109", "60"))
+    stdout = refill("--visit 2027-01-05T09:00 0 1 3").stdout
+    expect stdout.contains("9  about 18  an older read has a higher count: is the clock right?\n")
+    expect stdout.contains("8   about 8  sold more than it holds: is a fill unrecorded?\n")
+  })
+}
+
+test "with no read, fill or latest count, Load is unknown for Sold's reason" with scenarios {
+  with_tool(() => {
+    write_cola_tables(4, "M1,2027-01-01,\nM3,2027-01-09,\nM4,2027-01-09,")
+    write_file("a", cola_read("M2", "270101*0900", 1) + cola_read("M2", "270103*0900", 5))
+    write_file("b", cola_read("M3", "270101*0900", 1) + cola_read("M3", "270103*0900", 5))
+    write_file("c", dex("ID1*M3\nID5*270104*0900") + dex("ID1*M4\nID5*270104*0900"))
+    rows = refill("--visit 2027-01-12 a b c").stdout.lines().filter(line => line.starts_with("10 "))
+    expect rows.map(row => "{row.trim_prefix("10         Cola           20  unknown  unknown  ")}")
+      == [
+        "unknown  no usable read of this machine",
+        "unknown  no fill recorded",
+        "unknown  no lifetime count in the latest read",
+        "unknown  no lifetime count in the latest read",
+      ]
+  })
+}
+
+test "a visit in another form, or an impossible one, stops the run" with scenarios {
+  with_tool(() => {
+    for given in ["2027-02-30", "2027-01-08T09:00:00", "tomorrow", ""] {
+      outcome = refill("--visit={given} 1 3")
+      expect outcome.exit_code == 2 and outcome.stdout == "" and outcome.stderr.contains("--visit")
+    }
+  })
+}
+
 type Steps = List<Step> where it.size <= 20
 
 // A machine is filled as it's set up, takes its steps, and is read once more.

@@ -3,7 +3,10 @@ import printf
 import time
 import unicode
 import ./fleet { Line, RefillList }
+import ./forecast { Load }
+import ./next_visit { NextVisit }
 import ./sales { Amount }
+import ./truck { Total }
 
 fn amount_text(amount: Amount) -> Text {
   // An unknown amount never looks like a number.
@@ -16,7 +19,15 @@ fn amount_text(amount: Amount) -> Text {
   }
 }
 
+fn load_text(load: Load) -> Text {
+  match load {
+    :about(count) => "about {count}"
+    :unknown(_) => "unknown"
+  }
+}
+
 fn note(line: Line) -> Str {
+  if line.load is some(:unknown(doubt)) { return doubt.message }
   match line.refill {
     :unknown(doubt) => doubt.message
     _ if line.has_higher_older_count => "an older read has a higher count: is the clock right?"
@@ -29,17 +40,27 @@ fn note(line: Line) -> Str {
 
 fn row(line: Line) -> List<Text> {
   capacity = if line.capacity is some(count) { "{count}" } else { "" }
-  [
+  var cells: List<Text> = [
     line.selection,
     line.product,
     capacity,
     amount_text(line.sold),
     amount_text(line.refill),
-    note(line),
   ]
+  if line.load is some(load) { cells.push(load_text(load)) }
+  cells.push(note(line))
+  cells
 }
 
-fn total(lines: [Line]) -> Text {
+fn total_text(prefix: Str, total: Total) -> Text {
+  if total.unknown == total.lines { return "unknown" }
+  if total.unknown == 0 { return "{prefix}{total.sum}" }
+  "{prefix}{total.sum}, plus {total.unknown.with_noun("unknown selection", "unknown selections")}"
+}
+
+fn load_total_text(total: Total) -> Text { total_text("about ", total) }
+
+fn refill_total_text(lines: [Line]) -> Text {
   var sum: i128 = 0, prefix = "", unknown = 0
   for line in lines {
     match line.refill {
@@ -52,9 +73,7 @@ fn total(lines: [Line]) -> Text {
     }
   }
 
-  if unknown == lines.size { return "unknown" }
-  if unknown == 0 { return "{prefix}{sum}" }
-  "{prefix}{sum}, plus {unknown.with_noun("unknown selection", "unknown selections")}"
+  total_text(prefix, Total { sum, lines: lines.size, unknown })
 }
 
 fn heading(list: RefillList) -> Text {
@@ -69,16 +88,29 @@ fn heading(list: RefillList) -> Text {
   "Machine {printf.replace_control_chars(name)}\n{filled}, {last_read}\n"
 }
 
-fn machine_text(list: RefillList) -> Text {
+fn machine_text(list: RefillList, has_loads: Bool) -> Text {
   if list.lines.is_empty() { return "{heading(list)}No selections are known.\n" }
-  var rows: List<List<Text>> = [["Selection", "Product", "Capacity", "Sold", "Refill", "Note"]]
+  var titles: List<Text> = ["Selection", "Product", "Capacity", "Sold", "Refill", "Note"]
+  var alignments: List<unicode.Align> = [:left, :left, :right, :right, :right]
+  if has_loads {
+    titles.insert(titles.size - 1, "Load")
+    alignments.push(:right)
+  }
+
+  var rows: List<List<Text>> = [titles]
   for line in list.lines { rows.push(row(line)) }
-  columns = unicode.format_table(rows, [:left, :left, :right, :right, :right])
-  "{heading(list)}{columns}Total to load: {total(list.lines)}\n"
+  columns = unicode.format_table(rows, alignments)
+  total = if has_loads {
+    load_total_text(truck.total(list.lines))
+  } else {
+    refill_total_text(list.lines)
+  }
+
+  "{heading(list)}{columns}Total to load: {total}\n"
 }
 
-pub fn text(lists: [RefillList], problem_count: Int) -> Text {
-  var parts = lists.map(list => machine_text(list))
+pub fn text(lists: [RefillList], problem_count: Int, visit: NextVisit? = none) -> Text {
+  var parts = lists.map(list => machine_text(list, has_loads: visit is not none))
 
   // The messages go to standard error, which someone holding a printout hasn't seen.
   if problem_count > 0 {
