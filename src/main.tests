@@ -494,6 +494,39 @@ test "with no read, fill or latest count, Load is unknown for Sold's reason" wit
   })
 }
 
+test "the truck adds up each product, after the lists and before the footer" with scenarios {
+  with_tool(() => {
+    write_file(
+      "slots",
+      "machine,selection,capacity,product\nM1,10,20,\nM1,11,8,(no product)\nM2,1,5,\"a\n\u{1b}b\"\nM2,2,5,",
+    )
+    expect refill("--visit 2027-01-04 1 3 missing").stdout.ends_with("""
+      Total to load: unknown
+
+      Truck for 2027-01-04
+      (no product): about 6
+      a\u{fffd}\u{fffd}b: unknown
+      (no product): about 17, plus 1 unknown selection
+      Total for the truck: about 23, plus 2 unknown selections
+
+      The audit files had 1 problem, so some sales may be missing.
+
+      """)
+  })
+}
+
+test "a truck with no lines is unknown, and never zero" with scenarios {
+  with_tool(() => {
+    write_file("slots", "machine,selection,capacity\n")
+    write_file("blank", dex("ID1*M1\nID5*270103*0900"))
+    outcome = refill("--visit 2027-01-04 blank")
+    expect outcome.exit_code == 1
+    expect outcome.stdout.ends_with(
+      "are known.\n\nTruck for 2027-01-04\nTotal for the truck: unknown\n"
+    )
+  })
+}
+
 test "a visit in another form, or an impossible one, stops the run" with scenarios {
   with_tool(() => {
     for given in ["2027-02-30", "2027-01-08T09:00:00", "tomorrow", ""] {

@@ -6,7 +6,7 @@ import ./fleet { Line, RefillList }
 import ./forecast { Load }
 import ./next_visit { NextVisit }
 import ./sales { Amount }
-import ./truck { Total }
+import ./truck { Total, Truck }
 
 fn amount_text(amount: Amount) -> Text {
   // An unknown amount never looks like a number.
@@ -109,8 +109,18 @@ fn machine_text(list: RefillList, has_loads: Bool) -> Text {
   "{heading(list)}{columns}Total to load: {total}\n"
 }
 
+fn truck_text(loaded: Truck, visit: NextVisit) -> Text {
+  rows = loaded.cargo.map(cargo => {
+    name = if cargo.product == "" { "(no product)" } else { cargo.product }
+    "{printf.replace_control_chars(name)}: {load_total_text(cargo.total)}\n"
+  })
+
+  "Truck for {visit}\n{rows.join("")}Total for the truck: {load_total_text(loaded.total)}\n"
+}
+
 pub fn text(lists: [RefillList], problem_count: Int, visit: NextVisit? = none) -> Text {
   var parts = lists.map(list => machine_text(list, has_loads: visit is not none))
+  if visit is some(next) { parts.push(truck_text(truck.loaded_for(lists), next)) }
 
   // The messages go to standard error, which someone holding a printout hasn't seen.
   if problem_count > 0 {

@@ -1,5 +1,5 @@
 // Adds up the loads that go on the truck.
-import ./fleet { Line }
+import ./fleet { Line, RefillList }
 
 // `sum` adds up the loads of `lines` lines, apart from the `unknown` ones.
 pub data Total { sum: i128, lines: Int, unknown: Int }
@@ -11,4 +11,17 @@ pub fn total(lines: [Line]) -> Total {
   }
 
   Total { sum, lines: lines.size, unknown }
+}
+
+// `product` is empty for the lines that have none.
+pub data Cargo { product: Text, total: Total }
+
+pub data Truck { cargo: List<Cargo>, total: Total }
+
+// The products come in the order that the lists first show them, and the lines with none go last.
+pub fn loaded_for(lists: [RefillList]) -> Truck {
+  lines = lists.flat_map(list => list.lines)
+  groups = lines.group_by(line => line.product).entry_list()
+  cargo = groups.map(group => Cargo { product: group.key, total: total(group.value) })
+  Truck { cargo: cargo.sorted_by(each_cargo => each_cargo.product == ""), total: total(lines) }
 }
