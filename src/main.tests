@@ -536,6 +536,303 @@ test "a visit in another form, or an impossible one, stops the run" with scenari
   })
 }
 
+// A read that names no previous one, with each selection's lifetime count.
+fn counts_read(machine: Str, at: Str, lifetimes: [(Str, Int)]) -> Text {
+  segments = lifetimes.map(((selection, count)) => "PA1*{selection}*150\nPA2*{count}**\n")
+  dex("ID1*{machine}\n{segments.join("")}EA3*1*{at}")
+}
+
+fn write_tables(slot_rows: [Str], fill_rows: [Str]) {
+  write_file("slots", "machine,selection,capacity,product\n{slot_rows.join("\n")}")
+  write_file("fills", "machine,date,time\n{fill_rows.join("\n")}")
+}
+
+fn write_reads(file: Str, reads: [Text]) { write_file(file, reads.join("")) }
+
+test "machines that are only read at their fills get loads, and a truck" with scenarios {
+  with_tool(() => {
+    write_tables(
+      [
+        "VM1,10,20,Cola", "VM1,11,12,Pretzels", "VM1,12,8,Gum", "VM2,A1,12,Pretzels",
+        "VM2,A2,10,Cola",
+      ],
+      ["VM1,2027-01-01,09:00", "VM2,2026-12-29,09:00"],
+    )
+    write_reads("a.dex", [
+      counts_read("VM1", "20261218*0900", [("10", 100), ("11", 50), ("12", 7)]),
+      counts_read("VM2", "20261222*0900", [("A1", 10), ("A2", 200)]),
+    ])
+    write_reads("b.dex", [
+      counts_read("VM1", "20270101*0900", [("10", 128), ("11", 59), ("12", 7)]),
+      counts_read("VM2", "20261229*0900", [("A1", 13), ("A2", 209)]),
+    ])
+
+    expect refill("--visit 2027-01-08T09:00 a.dex b.dex") == CommandResult {
+      stdout: """
+        Machine VM1
+        Filled 2027-01-01 09:00:00, last read 2027-01-01 09:00:00
+        Selection  Product   Capacity     Sold   Refill      Load  Note
+        10         Cola            20  unknown  unknown  about 14  the last read was at the fill
+        11         Pretzels        12  unknown  unknown   about 5  the last read was at the fill
+        12         Gum              8  unknown  unknown   about 0  the last read was at the fill
+        Total to load: about 19
+
+        Machine VM2
+        Filled 2026-12-29 09:00:00, last read 2026-12-29 09:00:00
+        Selection  Product   Capacity     Sold   Refill      Load  Note
+        A1         Pretzels        12  unknown  unknown   about 5  the last read was at the fill
+        A2         Cola            10  unknown  unknown  about 10  the last read was at the fill
+        Total to load: about 15
+
+        Truck for 2027-01-08T09:00
+        Cola: about 24
+        Pretzels: about 10
+        Gum: about 0
+        Total for the truck: about 34
+
+        """,
+    }
+  })
+}
+
+test "a forecast adds to an exact number or to \"up to\", until the end of a date" with scenarios {
+  with_tool(() => {
+    write_tables(
+      ["VM1,10,20,Cola", "VM1,11,6,Pretzels", "VM2,10,20,Cola"],
+      ["VM1,2027-01-01,00:00", "VM2,2027-01-02,12:00"],
+    )
+    write_reads("a.dex", [
+      counts_read("VM1", "20270101*0000", [("10", 100), ("11", 50)]),
+      dex("ID1*VM1\nPA1*10*150\nPA2*108**1\nPA1*11*150\nPA2*55**1\nEA3*1*20270105*0000"),
+    ])
+    write_reads("b.dex", [
+      cola_read("VM2", "20270101*0000", 30),
+      cola_read("VM2", "20270104*0000", 37),
+    ])
+
+    expect refill("--visit 2027-01-06 a.dex b.dex") == CommandResult {
+      stdout: """
+        Machine VM1
+        Filled 2027-01-01 00:00:00, last read 2027-01-05 00:00:00
+        Selection  Product   Capacity  Sold  Refill      Load  Note
+        10         Cola            20     8       8  about 12
+        11         Pretzels         6     5       5   about 6
+        Total to load: about 18
+
+        Machine VM2
+        Filled 2027-01-02 12:00:00, last read 2027-01-04 00:00:00
+        Selection  Product  Capacity     Sold   Refill      Load  Note
+        10         Cola           20  up to 7  up to 7  about 14  the count at the fill is uncertain
+        Total to load: about 14
+
+        Truck for 2027-01-06
+        Cola: about 26
+        Pretzels: about 6
+        Total for the truck: about 32
+
+        """,
+    }
+  })
+}
+
+test "a rate goes back 28 days, and no further than a drop or reads that differ" with scenarios {
+  with_tool(() => {
+    write_tables(
+      ["VM1,10,50,Cola", "VM1,11,50,Pretzels", "VM1,12,50,Cola"],
+      ["VM1,2027-01-01,09:00"],
+    )
+    write_reads("new.dex", [
+      counts_read("VM1", "20270101*0900", [("10", 156), ("11", 12), ("12", 44)]),
+      counts_read("VM1", "20261218*0900", [("10", 145), ("11", 2), ("12", 40)]),
+    ])
+    write_reads("old.dex", [
+      counts_read("VM1", "20261120*0900", [("10", 0), ("11", 500), ("12", 0)]),
+      counts_read("VM1", "20261204*0900", [("10", 100), ("11", 520), ("12", 10)]),
+      counts_read("VM1", "20261211*0900", [("10", 140), ("11", 530), ("12", 20)]),
+      counts_read("VM1", "20261211*0900", [("10", 140), ("11", 530), ("12", 21)]),
+      counts_read("VM1", "20261218*0900", [("10", 145), ("11", 2), ("12", 40)]),
+      counts_read("VM1", "20270101*0900", [("10", 156), ("11", 12), ("12", 44)]),
+    ])
+
+    expect refill("--visit 2027-01-08T09:00 new.dex old.dex") == CommandResult {
+      stdout: """
+        Machine VM1
+        Filled 2027-01-01 09:00:00, last read 2027-01-01 09:00:00
+        Selection  Product   Capacity     Sold   Refill      Load  Note
+        10         Cola            50  unknown  unknown  about 14  the last read was at the fill
+        11         Pretzels        50  unknown  unknown   about 5  the last read was at the fill
+        12         Cola            50  unknown  unknown   about 2  the last read was at the fill
+        Total to load: about 21
+
+        Truck for 2027-01-08T09:00
+        Cola: about 16
+        Pretzels: about 5
+        Total for the truck: about 21
+
+        """,
+    }
+  })
+}
+
+test "a forecast starts at a fill after the last read, and takes a day of history" with scenarios {
+  with_tool(() => {
+    write_tables(
+      ["VM1,10,20,Cola", "VM2,10,20,Cola", "VM3,10,20,Water"],
+      ["VM1,2027-01-04,", "VM2,2027-01-05,00:00", "VM3,2027-01-05,00:00"],
+    )
+    write_reads("a.dex", [
+      cola_read("VM1", "20261221*0900", 100),
+      cola_read("VM1", "20261228*0900", 114),
+    ])
+    write_reads("b.dex", [
+      cola_read("VM2", "20270105*0000", 10),
+      cola_read("VM2", "20270106*0000", 13),
+      cola_read("VM3", "20270105*0000", 10),
+      cola_read("VM3", "20270105*2359", 13),
+    ])
+
+    expect refill("--visit 2027-01-08T00:00 a.dex b.dex") == CommandResult {
+      exit_code: 1,
+      stdout: """
+        Machine VM1
+        Filled 2027-01-04, last read 2026-12-28 09:00:00
+        Selection  Product  Capacity     Sold   Refill     Load  Note
+        10         Cola           20  unknown  unknown  about 8  no read since the fill
+        Total to load: about 8
+
+        Machine VM2
+        Filled 2027-01-05 00:00:00, last read 2027-01-06 00:00:00
+        Selection  Product  Capacity  Sold  Refill     Load  Note
+        10         Cola           20     3       3  about 9
+        Total to load: about 9
+
+        Machine VM3
+        Filled 2027-01-05 00:00:00, last read 2027-01-05 23:59:00
+        Selection  Product  Capacity  Sold  Refill     Load  Note
+        10         Water          20     3       3  unknown  too little history
+        Total to load: unknown
+
+        Truck for 2027-01-08T00:00
+        Cola: about 17
+        Water: unknown
+        Total for the truck: about 17, plus 1 unknown selection
+
+        """,
+    }
+  })
+}
+
+test "the truck counts unknown selections, and lines with no product" with scenarios {
+  with_tool(() => {
+    write_tables(
+      ["VM1,9,10,", "VM1,10,20,Cola", "VM1,11,12,Pretzels", "VM2,10,20,Cola", "VM2,11,12,cola"],
+      ["VM1,2027-01-01,09:00", "VM2,2027-01-01,09:00"],
+    )
+    write_reads("a.dex", [
+      counts_read("VM1", "20270101*0900", [("9", 5), ("10", 100), ("11", 50)]),
+      counts_read("VM1", "20270105*0900", [("9", 6), ("10", 104), ("11", 3)]),
+    ])
+    write_reads("b.dex", [
+      counts_read("VM2", "20270105*0900", [("10", 99), ("11", 99), ("12", 99)])
+        .replace("*99*", "*999*"),
+      counts_read("VM2", "20261225*0900", [("10", 10), ("11", 0), ("12", 1)]),
+      counts_read("VM2", "20270101*0900", [("10", 16), ("11", 2), ("12", 4)]),
+    ])
+
+    outcome = refill("--visit 2027-01-08T09:00 a.dex b.dex")
+    expect outcome.exit_code == 1 and outcome.stderr.starts_with("refill: b.dex:2: ")
+    expect outcome.stdout == """
+      Machine VM1
+      Filled 2027-01-01 09:00:00, last read 2027-01-05 09:00:00
+      Selection  Product   Capacity     Sold   Refill     Load  Note
+      9                          10        1        1  about 2
+      10         Cola            20        4        4  about 7
+      11         Pretzels        12  unknown  unknown  unknown  the lifetime count went backward
+      Total to load: about 9, plus 1 unknown selection
+
+      Machine VM2
+      Filled 2027-01-01 09:00:00, last read 2027-01-01 09:00:00
+      Selection  Product  Capacity     Sold   Refill     Load  Note
+      10         Cola           20  unknown  unknown  about 6  the last read was at the fill
+      11         cola           12  unknown  unknown  about 2  the last read was at the fill
+      12                            unknown  unknown  unknown  no capacity given
+      Total to load: about 8, plus 1 unknown selection
+
+      Truck for 2027-01-08T09:00
+      Cola: about 13
+      Pretzels: unknown
+      cola: about 2
+      (no product): about 2, plus 1 unknown selection
+      Total for the truck: about 17, plus 2 unknown selections
+
+      The audit files had 1 problem, so some sales may be missing.
+
+      """
+  })
+}
+
+test "there's no forecast for a visit in the past, or with a clock that was never set"
+    with scenarios {
+  with_tool(() => {
+    write_tables(
+      ["VM1,10,20,Cola", "VM2,10,20,Cola", "VM3,10,20,Cola", "VM4,10,20,Water"],
+      [
+        "VM1,2027-01-01,09:00", "VM2,2027-01-01,09:00", "VM3,2027-01-05,09:05",
+        "VM4,2027-01-02,09:00",
+      ],
+    )
+    write_reads("a.dex", [
+      cola_read("VM1", "20270101*0900", 100),
+      cola_read("VM1", "20270105*0900", 104),
+      cola_read("VM2", "20270101*0900", 100),
+      cola_read("VM2", "20270105*0901", 104),
+      cola_read("VM3", "20261229*0900", 100),
+      cola_read("VM3", "20270105*0900", 107),
+    ])
+    write_reads("new-board.dex", [
+      cola_read("VM4", "20000102*0900", 2),
+      cola_read("VM4", "20261219*0900", 100),
+      cola_read("VM4", "20261226*0900", 107),
+    ])
+
+    outcome = refill("--visit 2027-01-05T09:00 a.dex new-board.dex")
+    expect outcome.exit_code == 1 and outcome.stderr.starts_with("refill: new-board.dex:2: ")
+    expect outcome.stdout == """
+      Machine VM1
+      Filled 2027-01-01 09:00:00, last read 2027-01-05 09:00:00
+      Selection  Product  Capacity  Sold  Refill     Load  Note
+      10         Cola           20     4       4  about 4
+      Total to load: about 4
+
+      Machine VM2
+      Filled 2027-01-01 09:00:00, last read 2027-01-05 09:01:00
+      Selection  Product  Capacity  Sold  Refill     Load  Note
+      10         Cola           20     4       4  unknown  the visit is in the past
+      Total to load: unknown
+
+      Machine VM3
+      Filled 2027-01-05 09:05:00, last read 2027-01-05 09:00:00
+      Selection  Product  Capacity     Sold   Refill     Load  Note
+      10         Cola           20  unknown  unknown  unknown  the visit is in the past
+      Total to load: unknown
+
+      Machine VM4
+      Filled 2027-01-02 09:00:00, last read 2026-12-26 09:00:00
+      Selection  Product  Capacity     Sold   Refill     Load  Note
+      10         Water          20  unknown  unknown  unknown  a read's clock was never set
+      Total to load: unknown
+
+      Truck for 2027-01-05T09:00
+      Cola: about 4, plus 2 unknown selections
+      Water: unknown
+      Total for the truck: about 4, plus 3 unknown selections
+
+      The audit files had 1 problem, so some sales may be missing.
+
+      """
+  })
+}
+
 type Steps = List<Step> where it.size <= 20
 
 // A machine is filled as it's set up, takes its steps, and is read once more.
