@@ -38,7 +38,7 @@ data Fill { at: Moment, has_time: Bool, counters: [Counters; 2] }
 pub type Machine {
   pub readonly serial: Text,
   capacities: [u8; 2],
-  now: Moment,
+  pub readonly now: Moment,
   counters: [Counters; 2],
   reads: List<Read> = [],
   fills: List<Fill> = [],
@@ -172,7 +172,10 @@ type Answer = exactly(Int) | up_to(Int) | unknown
 
 // What README.md says is sold, going only by the records that are here.
 fn Machine.answer(self, i: Int) -> Answer {
-  if @was_last_read_by_fill() { return :unknown }
+  if @was_last_read_by_fill() { :unknown } else { @answer_from_counts(i) }
+}
+
+fn Machine.answer_from_counts(self, i: Int) -> Answer {
   fill = @last_fill()
   here = @reads.filter(read => read.is_here())
   filled_at = fill.read_in(here)?.at
@@ -277,3 +280,62 @@ pub fn Machine.check(self, output: Str) {
 }
 
 pub fn Machine.has_unknown(self) -> Bool { @answer(0) is :unknown or @answer(1) is :unknown }
+
+// The number that a forecast starts from. It's 0 if the machine hasn't been read since its fill.
+fn Machine.counted(self, i: Int) -> Int? {
+  fill = @last_fill()
+  if @last_read().at < fill.at and not fill.is_near(@last_read().at) { return 0 }
+  (:exactly(count) | :up_to(count)) = @answer_from_counts(i) else return none
+  if @was_last_read_by_fill() { 0 } else { count }
+}
+
+// What README.md says to load at a visit. It counts up to the expected sales, and doesn't divide.
+pub fn Machine.load(self, i: Int, visit_at: Moment) -> Int? {
+  counted = try @counted(i)
+  fill = @last_fill()
+  latest = @last_read()
+  start = max(latest.at, if fill.has_time { fill.at } else { time.date(fill.at).start_of_day() })
+  if visit_at < start { return none }
+
+  var reads = List<Read>()
+  for read in @reads.filter(read => read.is_here() and read.has_count(i)) {
+    if reads.any(older => older.counters[i].lifetime > read.counters[i].lifetime) { reads.clear() }
+    reads.push(read)
+  }
+
+  base = reads.last_where(read => read.at <= latest.at - 28 * 24h) else reads[0]
+  if latest.at - base.at < 24h { return none }
+  rise = latest.counters[i].lifetime - base.counters[i].lifetime
+  var load = counted
+  while load < @capacities[i]
+      and (load - counted) * (latest.at - base.at).seconds() < rise * (visit_at - start).seconds() {
+    load += 1
+  }
+
+  min(load, Int(@capacities[i]))
+}
+
+pub fn sum_of_loads(loads: [Int?]) -> Text {
+  known = loads.filter_map(load => load)
+  if known.is_empty() { return "unknown" }
+  match loads.size - known.size {
+    0 => "about {known.sum()}"
+    1 => "about {known.sum()}, plus 1 unknown selection"
+    unknown => "about {known.sum()}, plus {unknown} unknown selections"
+  }
+}
+
+// Checks this machine's rows and total in the output for a visit.
+pub fn Machine.check_loads(self, output: Str, visit_at: Moment) {
+  lines = output.lines()
+  top = lines.find_where(line => line == "Machine {@serial}") else panic("the machine is listed")
+  loads = [@load(0, visit_at), @load(1, visit_at)]
+  for i, capacity in @capacities {
+    counts = "{@answer(i).text(Int.max_value())} {@answer(i).text(capacity)}"
+    cells = "{Selection.all[i].name} {capacity} {counts} {sum_of_loads([loads[i]])} "
+    row = "{lines[top + 3 + i].words().list().join(" ")} "
+    expect row.first_bytes(cells.size) == cells
+  }
+
+  expect lines[top + 5] == "Total to load: {sum_of_loads(loads)}"
+}

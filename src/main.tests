@@ -1,6 +1,7 @@
 // These tests run the real main on a simulated machine.
+import time
 import server/scenarios { CommandResult, run_command, start_command, write_file }
-import ./machines { Machine, Step, Wait }
+import ./machines { Machine, Step, Wait, sum_of_loads }
 import ./samples { dex }
 
 // A read of M1 at 09:00 on a day in January, with the counters of selections 10 and 11.
@@ -871,6 +872,46 @@ test "the refills match what two machines really sold" (a: Life, b: Life) with s
     expect outcome.stderr.lines().map(line => "{line.cut_text(": left out").0}") == locations
 
     is_clean = locations.is_empty() and not first.has_unknown() and not second.has_unknown()
+    expect outcome.exit_code == if is_clean { 0 } else { 1 }
+  })
+}
+
+type Hours = Int where -48 <= it <= 240
+
+// The second machine is filled once more, and isn't read then.
+test "the loads and the truck match a plain model" (
+  a: Life,
+  b: Life,
+  last_fill: (Wait, Bool),
+  hours_ahead: Hours,
+) with scenarios {
+  first = a.machine("M1")
+  var second = b.machine("M2")
+  second.run(last_fill.0.length, [1, 1])
+  second.apply(:fill(last_fill.1))
+  visit_at = max(first.now, second.now) + hours_ahead * 1h
+  given = time.format(visit_at)[.."2027-01-08T09:00".size]
+  records = second.records() + first.records()
+  loads = [
+    first.load(0, visit_at),
+    first.load(1, visit_at),
+    second.load(0, visit_at),
+    second.load(1, visit_at),
+  ]
+
+  with_tool(() => {
+    write_file("slots", "machine,selection,capacity\n{first.slot_rows()}{second.slot_rows()}")
+    write_file("fills", "machine,date,time\n{second.fill_rows()}{first.fill_rows()}")
+    write_reads("reads", records.map(((record, _)) => record))
+    outcome = refill("--visit {given} reads")
+    first.check_loads(outcome.stdout, visit_at)
+    second.check_loads(outcome.stdout, visit_at)
+    sum = sum_of_loads(loads)
+    expect outcome.stdout.contains(
+      "\n\nTruck for {given}\n(no product): {sum}\nTotal for the truck: {sum}\n"
+    )
+
+    is_clean = not records.any(((_, is_damaged)) => is_damaged) and not loads.has(none)
     expect outcome.exit_code == if is_clean { 0 } else { 1 }
   })
 }

@@ -1,12 +1,16 @@
 #!/usr/bin/env python3
 # Runs the built program on a year of weekly reads from 500 machines with 40 selections each, and
-# checks every refill. The files are written here, with none of the program's code.
+# checks every refill, and every load for a visit. The files are written here, with none of the
+# program's code.
 import datetime
+import math
 import os
 import random
 import subprocess
+from fractions import Fraction
 
 MACHINES, WEEKS, SELECTIONS, CAPACITY = 500, 52, 40, 12
+PRODUCTS, DAYS_AHEAD = 7, 3
 FILL_WEEK = WEEKS - 4
 
 
@@ -33,13 +37,14 @@ def day(week):
 
 
 rng = random.Random(1)
-files, expected = [], []
+files, expected, expected_loads, truck = [], [], [], {}
 with open("slots.csv", "w") as slots, open("fills.csv", "w") as fills:
-    print("machine,selection,capacity", file=slots)
+    print("machine,selection,capacity,product", file=slots)
     print("machine,date,time", file=fills)
     for machine in range(MACHINES):
         print(f"M{machine},{day(FILL_WEEK)},09:05", file=fills)
         lifetime, since_fill, reads = [0] * SELECTIONS, [0] * SELECTIONS, []
+        lifetime_by_week = {}
         for week in range(WEEKS):
             segments = [f"ID1*M{machine}", f"EA3*{week}*{day(week):%y%m%d}*0900"]
             for selection in range(SELECTIONS):
@@ -48,16 +53,41 @@ with open("slots.csv", "w") as slots, open("fills.csv", "w") as fills:
                 since_fill[selection] += sold if week > FILL_WEEK else 0
                 segments += [f"PA1*S{selection}", f"PA2*{lifetime[selection]}**{sold}"]
             fewest_copies = 1 if week in (FILL_WEEK, WEEKS - 1) else 0
-            reads += [record(segments)] * rng.randint(fewest_copies, 2)
+            copies = rng.randint(fewest_copies, 2)
+            reads += [record(segments)] * copies
+            if copies > 0:
+                lifetime_by_week[week] = lifetime[:]
         rng.shuffle(reads)
         files.append(f"M{machine}.dex")
         with open(files[-1], "wb") as file:
             file.write(b"".join(reads))
+        base = max(week for week in lifetime_by_week if week <= WEEKS - 1 - 4)
         for selection, sold in enumerate(since_fill):
-            print(f"M{machine},S{selection},{CAPACITY}", file=slots)
-            expected.append([f"S{selection}", str(CAPACITY), str(sold), str(min(sold, CAPACITY))])
+            product = f"P{(selection * 3 + machine) % PRODUCTS}"
+            print(f"M{machine},S{selection},{CAPACITY},{product}", file=slots)
+            expected.append(f"S{selection} {product} {CAPACITY} {sold} {min(sold, CAPACITY)}".split())
+            rise = lifetime[selection] - lifetime_by_week[base][selection]
+            daily = Fraction(rise, (WEEKS - 1 - base) * 7)
+            load = min(sold + math.ceil(daily * DAYS_AHEAD), CAPACITY)
+            expected_loads.append(expected[-1] + ["about", str(load)])
+            truck[product] = truck.get(product, 0) + load
 
-command = [os.environ["PROGRAM"], "--capacities", "slots.csv", "--fills", "fills.csv", *files]
-output = subprocess.run(command, check=True, stdout=subprocess.PIPE, text=True).stdout
-rows = [line.split()[:4] for line in output.splitlines() if line[:1] == "S" and line[1].isdigit()]
-assert rows == expected, "the refills differ from what the machines sold"
+
+def run(*options):
+    command = [os.environ["PROGRAM"], "--capacities", "slots.csv", "--fills", "fills.csv"]
+    return subprocess.check_output([*command, *options, *files], text=True).splitlines()
+
+
+def rows(lines, words):
+    return [line.split()[:words] for line in lines if line[:1] == "S" and line[1].isdigit()]
+
+
+assert rows(run(), 5) == expected, "the refills differ from what the machines sold"
+
+visit = f"{day(WEEKS - 1) + datetime.timedelta(days=DAYS_AHEAD)}T09:00"
+lines = run("--visit", visit)
+assert rows(lines, 7) == expected_loads, "the loads differ from the forecast"
+assert lines[lines.index(f"Truck for {visit}") + 1 :] == [
+    *(f"{product}: about {load}" for product, load in truck.items()),
+    f"Total for the truck: about {sum(truck.values())}",
+], "the truck differs from the loads"
