@@ -1,5 +1,5 @@
 // Gathers the reads of every machine, and makes a refill list for each.
-part fleet_order
+part fleet_order, fleet_visit
 
 import ./audit { Audit, Count, Counts }
 import ./capacities { Slot }
@@ -440,6 +440,40 @@ pub fn Fleet.refill_lists(
     }
   }
 
+  // With a visit, every line has a Load. Without one, none does.
+  claim every list in result {
+    every line in list.lines { (line.load is none) == (next_visit_at is none) }
+  }
+
+  // A Load with a number fits in its slot, and is no less than a number in Refill.
+  claim every list in result {
+    every line in list.lines {
+      if line.load is some(:about(load)) {
+        slots.get(list.machine)?.get(line.selection) is some(slot)
+          and 0 <= load <= slot.capacity
+          and if line.refill is :exactly(refill) | :at_most(refill) { load >= refill } else { true }
+      }
+    }
+  }
+
+  // A forecast hides no doubt about the counts, such as one that went backward.
+  claim every list in result {
+    every line in list.lines {
+      if line.load is some(load) and forecast.blocking_doubt(line.sold) is some(doubt) {
+        load == :unknown(doubt)
+      }
+    }
+  }
+
+  // No Load has a number if the machine has a read from before 2010, or from after the visit.
+  claim every list in result {
+    if next_visit_at is some(at) and list.lines.any(line => line.load is some(:about(_))) {
+      every audit in @audits {
+        audit.machine != list.machine or (not audit.is_before_2010() and audit.read_at <= at)
+      }
+    }
+  }
+
   @machines(slots, last_fills).map(machine => @list(machine, slots, last_fills, next_visit_at))
 }
 
@@ -468,6 +502,17 @@ fn Fleet.list(
     }
   } by {
     a_number_takes_a_later_read(history, machine, line.selection, list.fill)
+  }
+
+  // What this machine's reads show, the whole fleet's do too.
+  prove every audit in history.audits {
+    audit.machine == machine
+      and @audits.has(audit)
+      and if list.fill is some(fill) and is_after_the_visit(audit, fill, history.audits) {
+        is_after_the_visit(audit, fill, @audits)
+      } else {
+        true
+      }
   }
 
   list

@@ -44,6 +44,7 @@ proof fn same_audits_give_the_same_line(
   if a.readings.get(selection) is some(left) and b.readings.get(selection) is some(right) {
     prove sales.has_higher_older_count(left) == sales.has_higher_older_count(right)
     if visit is some(since) { sales.repeats_and_order_are_ignored(since, left, right) }
+    forecast.repeats_and_order_are_ignored(left, right)
   }
 }
 

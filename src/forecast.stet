@@ -165,17 +165,9 @@ pub proof fn a_later_visit_never_lowers_a_load(
   }
 }
 
-// Repeating a read, or changing the order of the reads, changes no load.
-pub proof fn repeats_and_order_are_ignored(
-  a: [Reading],
-  b: [Reading],
-  sold: Amount,
-  capacity: Count?,
-  outlook: Outlook,
-) {
+// Repeating a read, or changing the order of the reads, changes no rate.
+pub proof fn repeats_and_order_are_ignored(a: [Reading], b: [Reading]) {
   require (every reading in a { b.has(reading) }), (every reading in b { a.has(reading) })
 
-  claim load(sold, capacity, a, outlook) == load(sold, capacity, b, outlook)
-
-  prove rate(a) == rate(b)
+  claim rate(a) == rate(b)
 }
