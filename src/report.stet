@@ -20,6 +20,9 @@ fn amount_text(amount: Amount) -> Text {
 }
 
 fn load_text(load: Load) -> Text {
+  // A forecast never passes for a count.
+  claim if load is :about(_) { result.starts_with("about ") } else { result == "unknown" }
+
   match load {
     :about(count) => "about {count}"
     :unknown(_) => "unknown"
@@ -58,7 +61,15 @@ fn total_text(prefix: Str, total: Total) -> Text {
   "{prefix}{total.sum}, plus {total.unknown.with_noun("unknown selection", "unknown selections")}"
 }
 
-fn load_total_text(total: Total) -> Text { total_text("about ", total) }
+fn load_total_text(total: Total) -> Text {
+  claim if total.unknown == total.lines {
+    result == "unknown"
+  } else {
+    result.starts_with("about ")
+  }
+
+  total_text("about ", total)
+}
 
 fn refill_total_text(lines: [Line]) -> Text {
   var sum: i128 = 0, prefix = "", unknown = 0
