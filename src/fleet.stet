@@ -235,6 +235,21 @@ fn History.load(
   fill: Fill?,
   next_visit_at: Moment,
 ) -> Load {
+  // It comes from the selection's own readings, and starts at the later of the last read and the
+  // fill.
+  claim if @last_read_at is some(last)
+      and fill is some(filled)
+      and @readings.get(selection) is some(own) {
+    since_midnight = Duration.from_ms(filled.time?.ms_since_midnight() else 0)
+    start = max(last, filled.date.start_of_day() + since_midnight)
+    has_unset_clock = @audits.any(audit => audit.is_before_2010())
+    result == forecast.load(sold, capacity, own, Outlook {
+      start,
+      visit_at: next_visit_at,
+      has_unset_clock,
+    })
+  }
+
   last_read_at = @last_read_at else return :unknown(:never_read)
   filled_at = fill?.earliest() else return :unknown(:never_filled)
   readings = @readings.get(selection) else return :unknown(:not_counted)
