@@ -18,11 +18,13 @@ expect_text() {
   grep -qF -- "$2" "$1" || { echo "expected '$2' in $1, but got: $(cat "$1")"; exit 1; }
 }
 
-# The README's example.
+# The README's examples.
 cp "$(dirname "$0")"/../example/* .
 expect_exit 1 "$PROGRAM" --capacities capacities.csv --fills fills.csv *.dex
 expect_text err "jan-01.dex:2: left out lines 2-11: the record's checksum is 2FA5"
 expect_text out 'Total to load: 17, plus 1 unknown selection'
+expect_exit 1 "$PROGRAM" --capacities capacities.csv --fills fills.csv --visit 2027-01-08T09:00 *.dex
+expect_text out 'Total for the truck: about 24, plus 1 unknown selection'
 
 expect_exit 2 "$PROGRAM" --capacities missing --fills missing missing
 expect_text err 'no such file or folder'
