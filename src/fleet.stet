@@ -250,6 +250,12 @@ fn History.load(
     })
   }
 
+  claim if result is :about(_) {
+    every audit in @audits {
+      not audit.is_before_2010() and audit.read_at <= next_visit_at
+    }
+  }
+
   last_read_at = @last_read_at else return :unknown(:never_read)
   filled_at = fill?.earliest() else return :unknown(:never_filled)
   readings = @readings.get(selection) else return :unknown(:not_counted)
@@ -502,6 +508,12 @@ fn Fleet.list(
   claim if result.lines.any(line => line.has_number()) {
     last_fills.get(machine) is some(fill) and any audit in @audits {
       audit.machine == machine and is_after_the_visit(audit, fill, @audits)
+    }
+  }
+
+  claim if next_visit_at is some(at) and result.lines.any(line => line.load is some(:about(_))) {
+    every audit in @audits {
+      audit.machine != machine or (not audit.is_before_2010() and audit.read_at <= at)
     }
   }
 

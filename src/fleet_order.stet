@@ -46,6 +46,15 @@ proof fn same_audits_give_the_same_line(
     if visit is some(since) { sales.repeats_and_order_are_ignored(since, left, right) }
     forecast.repeats_and_order_are_ignored(left, right)
   }
+
+  // These steps keep the search short.
+  prove a.has_unset_clock == b.has_unset_clock
+  prove a.sold(selection, visit) == b.sold(selection, visit)
+  if next_visit_at is some(at) {
+    sold = a.sold(selection, visit).unless(doubt)
+    capacity = slots.get(selection)?.capacity
+    prove a.load(selection, sold, capacity, fill, at) == b.load(selection, sold, capacity, fill, at)
+  }
 }
 
 proof fn same_audits_give_the_same_doubt(a: History, b: History, fill: Fill?) {

@@ -42,6 +42,18 @@ proof fn a_later_visit_never_lowers_a_line(
     history.load(line.selection, line.sold, line.capacity, fill, late_at) is :about(later)
       and later >= count
   }
+
+  last_read_at = history.last_read_at else return
+  filled_at = fill?.earliest() else return
+  readings = history.readings.get(line.selection) else return
+  outlook = Outlook {
+    start: max(last_read_at, filled_at),
+    visit_at: early_at,
+    has_unset_clock: history.has_unset_clock,
+  }
+
+  // This keeps the search short.
+  forecast.a_later_visit_never_lowers_a_load(line.sold, line.capacity, readings, outlook, late_at)
 }
 
 proof fn a_later_visit_never_lowers_a_list(
