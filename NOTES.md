@@ -1,10 +1,9 @@
 # Notes
 
 ## Open questions
-- **Should there be a Load if the clock was set back, and no read is dated from the fill on?** A
-  record can name a read from after the fill as its previous, while every record that's here is dated
-  before it. Sold then says `no read since the fill`, so it's counted as 0 and Load has a number, as
-  the ticket's words have it, although the rate goes by a clock that's known to be wrong.
+- **Should `--machine` hide a record that fails its checksum, if it seems to be another machine's?**
+  For now it's still reported and counted, as rule 4 says. The damage may be in the serial number, so
+  the record could be from a machine on the route. The same goes for a record with no checksum.
 
 ## Rules that must always hold
 1. The count since the last read is never taken for the lifetime count, or the other way around.
@@ -16,20 +15,24 @@
 7. A refill that can't be worked out is shown as unknown, and never as zero.
 8. I'm never given a number in Sold or Refill for a machine that hasn't been read again since it was
    filled.
-9. I'm never given a number for a machine with a read dated before 2010, and I'm told where that
-   record is.
+9. I'm never given a number for a machine with a read dated before 2010, and if that machine is
+   listed, I'm told where that record is.
 10. A forecast never passes for a count: it always says "about", and never changes Sold or Refill.
 11. A Load with a number is never more than the slot holds, or less than a number in Refill, and a
     later visit never lowers it.
 12. The truck counts every line exactly once, so it agrees with the machines' totals, unknown
     selections included.
+13. A machine's list is the same whether I name it or list the whole fleet.
+14. Each machine that I name is listed, and counted in the truck, exactly once, and no other is.
 
 ## Other rules
 - Serial numbers and selections are compared as they're written, apart from spaces around them, so
   `01` isn't `1`.
 - Machines and selections are listed in the order of the capacities file, and any others follow,
   sorted. A machine is listed if any input names it, and a selection if it has a capacity or is in
-  the machine's latest read.
+  the machine's latest read. With `--machine`, the route alone gives the machines and their order.
+- A record is another machine's only if its checksum is good and it has just one serial number, which
+  can be read. That goes by the whole record, wherever in it the problem is.
 - A selection with no lifetime count in the machine's latest read is unknown.
 - Two reads with the same time and different lifetime counts make the selection unknown, unless
   they're older than the read that it's measured from.
