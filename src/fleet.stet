@@ -5,6 +5,7 @@ import ./audit { Audit, Count, Counts }
 import ./capacities { Slot }
 import ./fills { Fill }
 import ./forecast { Load, Outlook }
+import ./route { Route }
 import ./sales { Amount, Doubt, Reading, Visit }
 
 pub data Line {
@@ -418,13 +419,25 @@ fn Fleet.read_or_filled(self, last_fills: Map<Text, Fill>) -> Set<Text> {
   Set.of(@histories.keys() + last_fills.keys())
 }
 
+fn Fleet.machines_on(
+  self,
+  route: Route,
+  slots: Map<Text, Map<Text, Slot>>,
+  last_fills: Map<Text, Fill>,
+) -> List<Text> {
+  claim if route.stops.is_empty() { result == @machines(slots, last_fills) }
+
+  if route.stops.is_empty() { @machines(slots, last_fills) } else { route.machines() }
+}
+
 pub fn Fleet.refill_lists(
   self,
   slots: Map<Text, Map<Text, Slot>>,
   last_fills: Map<Text, Fill>,
   next_visit_at: Moment? = none,
+  route: Route = Route {},
 ) -> List<RefillList> {
-  claim result.map(list => list.machine) == @machines(slots, last_fills)
+  claim result.map(list => list.machine) == @machines_on(route, slots, last_fills)
 
   // Each list is made from its own machine's reads, fill and slots.
   claim every list in result {
@@ -495,7 +508,8 @@ pub fn Fleet.refill_lists(
     }
   }
 
-  @machines(slots, last_fills).map(machine => @list(machine, slots, last_fills, next_visit_at))
+  @machines_on(route, slots, last_fills)
+    .map(machine => @list(machine, slots, last_fills, next_visit_at))
 }
 
 fn Fleet.list(

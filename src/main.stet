@@ -1,4 +1,4 @@
-// refill --capacities FILE --fills FILE [--visit WHEN] AUDIT...
+// refill --capacities FILE --fills FILE [--visit WHEN] [--machine SERIAL]... AUDIT...
 //
 // Reads vending machine audit files, and prints a refill list for each machine.
 import cli
@@ -11,6 +11,7 @@ import ./fleet { Fleet }
 import ./next_visit { NextVisit }
 import ./records { Piece }
 import ./report
+import ./route { Route, Stop }
 
 // There's no way into a refill list that goes around the checksum.
 claim never uses Fleet.add except [add_pieces]
@@ -26,14 +27,17 @@ const clock_never_set = "the clock was never set: the read is dated before 2010"
 data Options {
   // CSV with the columns machine, selection, capacity and, optionally, product
   capacities: cli.File,
-  fills: cli.File,    // CSV with the columns machine, date and, optionally, time
-  visit: NextVisit?,  // forecast what to load on a date, or at a time such as 2027-01-08T09:00
+  fills: cli.File,         // CSV with the columns machine, date and, optionally, time
+  visit: NextVisit?,       // forecast what to load on a date, or at a time such as 2027-01-08T09:00
+  stops: List<Stop> = [],  // list only this machine: give it once for each stop, in order
   audits: AuditFiles,
 }
 
 type AuditFiles = List<cli.File> where it.size > 0
 
-Options is cli.Cli { visit as "--visit WHEN", audits as "AUDIT" }
+Options is cli.Cli {
+  visit as "--visit WHEN", stops as "--machine SERIAL", audits as "AUDIT"
+}
 
 type BadTable { message: Text }
 
@@ -111,6 +115,7 @@ fn complain(message: Str) {
 fn run(options: Options) -> u8 {
   slots = read_table(options.capacities, text => capacities.parse(text))
   last_fills = read_table(options.fills, text => fills.parse(text))
+  route = Route { stops: options.stops.map(stop => stop.serial) }
 
   var machines = Fleet.new(), problem_count = 0
   for file in options.audits {
@@ -120,7 +125,7 @@ fn run(options: Options) -> u8 {
     }
   }
 
-  lists = machines.refill_lists(slots, last_fills, options.visit?.at)
+  lists = machines.refill_lists(slots, last_fills, options.visit?.at, route)
   io.with_stdout(add => add(report.text(lists, problem_count, options.visit))) catch e {
     complain("the output is incomplete: {e.unquoted()}")
     return output_lost

@@ -1,0 +1,19 @@
+// The machines that the truck is going to, as the operator names them.
+
+pub type Stop { pub readonly serial: Text }
+
+pub Stop is Shown, FromText {
+  misfit = "can't be blank"
+
+  fn text(self) -> Text { @serial }
+  fn read(text: Str) -> Stop? {
+    serial = text.trim()
+    if serial.is_empty() { none } else { Stop { serial } }
+  }
+}
+
+// With no stops, it's the whole fleet. A machine may be named more than once.
+pub data Route { stops: List<Text> = [] }
+
+// Each machine that's named, at its first place.
+pub fn Route.machines(self) -> List<Text> { Set.of(@stops).into_list() }
