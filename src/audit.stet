@@ -146,3 +146,17 @@ pub fn parse(record: Verified) -> Audit {
   at = (read_at else clock) else fail Unusable { line: record.line, problem: :no_time }
   Audit { machine, location, read_at: at, previous_read_at, selections, counts }
 }
+
+// Whose record it is, even if it can't be used. `parse` stops at the first problem, which may come
+// before the serial number, or before a second one.
+pub fn machine_of(record: Verified) -> Text? {
+  var machine = ""
+  for segment in record.body.split('\n') {
+    if field(segment, 0) != "ID1" { continue }
+    serial = try field(segment, 1).utf8()
+    if machine != "" and machine != serial { return none }
+    machine = serial
+  }
+
+  if machine == "" { none } else { machine }
+}

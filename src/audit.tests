@@ -1,4 +1,4 @@
-import ./samples { dex, moment }
+import ./samples { dex, moment, slow_checksum }
 
 fn parsed(segments: Str) -> Audit {
   file = dex(segments)
@@ -56,6 +56,37 @@ test "a record needs a real date and time" {
 test "a record needs exactly one machine" {
   expect parsed("ID1**Snack\nID5*270104*0930") fails Unusable { line: 2, problem: :no_machine }
   expect parsed("{header}\nID1*M2") fails Unusable { line: 5, problem: :two_machines }
+}
+
+// A ? in the segments stands for a byte that isn't valid text.
+fn record_with(segments: Str) -> List<u8> {
+  body = "ST*001*0001\n{segments}\n".bytes.replace("?", [0xff])
+  concat([body, "G85*{Int(slow_checksum(body)).hex(4)}"])
+}
+
+test "a record is a machine's if it has just that serial number, wherever its problem is" {
+  cases: List<(Str, Str?)> = [
+    ("ID1* M1 ", "M1"),
+    ("ID1*M1\nID1*M1", "M1"),
+    ("ID1*\nID1*M1", "M1"),
+    ("", none),
+    ("ID1*", none),
+    ("ID1*M?", none),
+    ("ID1*M1\nID1*M2", none),
+    ("ID1*M1\nID1*M2\nID1*M1", none),
+    ("ID1*M1\nID1*M?", none),
+    ("ID1*M1\nID1*", none),
+  ]
+  (serials, machine) = cases[each(0..cases.size)]
+  problem = each("", "PA2*1", "PA1*?", "PA1*10\nPA2*x", "EA3*1*270104*0930\nEA3*1*270105*0930")
+  file = record_with(each("{problem}\n{serials}", "{serials}\n{problem}") + "\nID5*270104*0930")
+  [:verified(record)] = records.split(file) else panic("a sample is one good record")
+  expect machine_of(record) == machine
+  if problem == "" and machine is some(serial) {
+    expect parse(record).machine == serial
+  } else {
+    expect parse(record) fails Unusable { .. }
+  }
 }
 
 test "a count is a whole number that belongs to a selection" {

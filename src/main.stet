@@ -48,9 +48,20 @@ fn read_table<T: Owned, E: Shown>(file: cli.File, parse: fn(Str) -> T fails E) -
 
 fn located(file_name: Str, line: Int, message: Str) -> Text { "{file_name}:{line}: {message}" }
 
+// A record with a good checksum that would be reported, if its machine were on the route.
+spec fn is_problem_elsewhere(piece: Piece, route: Route) -> Bool {
+  :verified(record) = piece else return false
+  if route.stops.is_empty() { return false }
+  if audit.parse(record) returns read {
+    read.is_before_2010() and not route.stops.has(read.machine)
+  } else {
+    audit.machine_of(record) is some(machine) and not route.stops.has(machine)
+  }
+}
+
 // Adds the good records. Returns a problem, with its location, for each of the other pieces and
-// each read whose clock was never set.
-fn add_pieces(edit machines: Fleet, file_name: Str, pieces: [Piece]) -> List<Text> {
+// each read whose clock was never set, unless it's from a machine that the route skips.
+fn add_pieces(edit machines: Fleet, file_name: Str, pieces: [Piece], route: Route) -> List<Text> {
   // Only a verified record adds a read, and every one that can be read does.
   claim every read in machines.audits {
     (old machines.audits).has(read) or any piece in pieces {
@@ -64,8 +75,11 @@ fn add_pieces(edit machines: Fleet, file_name: Str, pieces: [Piece]) -> List<Tex
 
   claim (old machines.audits).is_prefix_of(machines.audits)
 
-  // Nothing is left out without a word: each piece is one read from 2010 on, or else one problem.
-  claim machines.audits.count(read => not read.is_before_2010()) + result.size
+  // Nothing is left out without a word: each piece is one read from 2010 on, or else one problem,
+  // which is returned unless it's another machine's.
+  claim machines.audits.count(read => not read.is_before_2010())
+      + result.size
+      + pieces.count(piece => is_problem_elsewhere(piece, route))
     == (old machines.audits).count(read => not read.is_before_2010()) + pieces.size
   claim every piece in pieces {
     if piece is :damaged(damage) {
@@ -73,9 +87,12 @@ fn add_pieces(edit machines: Fleet, file_name: Str, pieces: [Piece]) -> List<Tex
     }
   }
 
-  // A read that's dated before 2010 is reported too, at its record's first line.
+  // A read that's dated before 2010 is reported too, at its first line, if its machine is listed.
   claim every piece in pieces {
-    if piece is :verified(record) and audit.parse(record) returns read and read.is_before_2010() {
+    if piece is :verified(record)
+        and audit.parse(record) returns read
+        and read.is_before_2010()
+        and (route.stops.is_empty() or route.stops.has(read.machine)) {
       result.has(located(file_name, record.line, clock_never_set))
     }
   }
@@ -83,15 +100,17 @@ fn add_pieces(edit machines: Fleet, file_name: Str, pieces: [Piece]) -> List<Tex
   var problems = List<Text>()
   for piece in pieces {
     match piece {
+      // The damage may be in the serial number, so this could be any machine's record.
       :damaged(damage) => problems.push(located(file_name, damage.first_line, damage.message()))
       :verified(record) => {
         read = audit.parse(record) catch e {
+          if route.skips(audit.machine_of(record)) { continue }
           problems.push(located(file_name, e.line, "left out the record: {e.problem.message}"))
           continue
         }
 
         machines.add(read)
-        if read.is_clock_unset() {
+        if read.is_clock_unset() and not route.skips(read.machine) {
           problems.push(located(file_name, record.line, clock_never_set))
         }
       }
@@ -101,11 +120,11 @@ fn add_pieces(edit machines: Fleet, file_name: Str, pieces: [Piece]) -> List<Tex
   problems
 }
 
-fn add_audit_file(edit machines: Fleet, file: cli.File) -> List<Text> {
+fn add_audit_file(edit machines: Fleet, file: cli.File, route: Route) -> List<Text> {
   contents = io.read(file.path()) catch e { return [e.unquoted()] }
   pieces = records.split(contents)
   if pieces.is_empty() { return ["{file.text()}: it holds no records"] }
-  add_pieces(edit machines, file.text(), pieces)
+  add_pieces(edit machines, file.text(), pieces, route)
 }
 
 fn complain(message: Str) {
@@ -119,7 +138,7 @@ fn run(options: Options) -> u8 {
 
   var machines = Fleet.new(), problem_count = 0
   for file in options.audits {
-    for problem in add_audit_file(edit machines, file) {
+    for problem in add_audit_file(edit machines, file, route) {
       complain(problem)
       problem_count += 1
     }

@@ -947,6 +947,70 @@ test "a mistake in another machine's row of a CSV file still stops the run" with
   })
 }
 
+fn vm2_with_no_time() -> Text { dex("ID1*VM2\nPA1*A1*150\nPA2*3**") }
+fn vm3_with_unset_clock() -> Text { counts_read("VM3", "20000103*0900", [("A1", 1), ("A2", 1)]) }
+
+test "a problem with another machine's record isn't printed or counted" with scenarios {
+  with_three_machines(() => {
+    bad_count = dex("ID1*VM2\nPA1*A1*150\nPA2*x**\nEA3*1*20270106*0900")
+    write_reads("c.dex", [vm2_with_no_time(), bad_count, vm3_with_unset_clock()])
+    expect refill("--machine VM1 a.dex b.dex c.dex") == CommandResult { stdout: vm1_list }
+  })
+}
+
+test "a problem with a listed machine's record is reported" with scenarios {
+  with_three_machines(() => {
+    write_reads("c.dex", [vm2_with_no_time(), vm3_with_unset_clock()])
+    expect refill("--machine VM3 a.dex b.dex c.dex") == CommandResult {
+      exit_code: 1,
+      stdout: """
+        Machine VM3
+        Filled 2027-01-01 09:00:00, last read 2027-01-05 09:00:00
+        Selection  Product   Capacity     Sold   Refill  Note
+        A1         Pretzels        12  unknown  unknown  a read's clock was never set
+        A2         Cola            10  unknown  unknown  a read's clock was never set
+        Total to load: unknown
+
+        {one_problem}
+        """,
+      stderr: never_set_message("c.dex:10"),
+    }
+
+    outcome = refill("--machine VM2 a.dex b.dex c.dex")
+    expect outcome.stderr.starts_with("refill: c.dex:2: left out the record: it has no valid date")
+    expect outcome.stdout.ends_with(one_problem)
+  })
+}
+
+test "a problem that's no one machine's is reported on any route" with scenarios {
+  with_three_machines(() => {
+    rest = "PA1*A1*150\nPA2*3**\nEA3*1*20270106*0900"
+    write_reads("c.dex", [dex(rest), dex("ID1*VM2\nID1*VM3\n{rest}")])
+    expect refill("--machine VM1 a.dex b.dex c.dex missing.dex") == CommandResult {
+      exit_code: 1,
+      stdout: "{vm1_list}\nThe audit files had 3 problems, so some sales may be missing.\n",
+      stderr: """
+        refill: c.dex:2: left out the record: it has no machine serial number (ID101)
+        refill: c.dex:12: left out the record: it names two machines
+        refill: missing.dex: no such file or folder
+
+        """,
+    }
+  })
+}
+
+test "a damaged record is reported even if it seems to be another machine's" with scenarios {
+  with_three_machines(() => {
+    write_file("changed", counts_read("VM1", "20270106*0900", [("A1", 115)]).replace("VM1", "VM2"))
+    write_file("cut", "\r\nST*001*0001\r\nID1*VM2")
+    for file in ["changed", "cut"] {
+      outcome = refill("--machine VM1 a.dex b.dex {file}")
+      expect outcome.exit_code == 1 and outcome.stdout == "{vm1_list}\n{one_problem}"
+      expect outcome.stderr.starts_with("refill: {file}:2: left out lines 2-")
+    }
+  })
+}
+
 type Steps = List<Step> where it.size <= 20
 
 // A machine is filled as it's set up, takes its steps, and is read once more.

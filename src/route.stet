@@ -17,3 +17,8 @@ pub data Route { stops: List<Text> = [] }
 
 // Each machine that's named, at its first place.
 pub fn Route.machines(self) -> List<Text> { Set.of(@stops).into_list() }
+
+// What can't be traced to one machine may concern any of them, so it's never skipped.
+pub fn Route.skips(self, machine: Text?) -> Bool {
+  not @stops.is_empty() and machine is some(serial) and not @stops.has(serial)
+}
