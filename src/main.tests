@@ -1092,3 +1092,62 @@ test "the loads and the truck match a plain model" (
     expect outcome.exit_code == if is_clean { 0 } else { 1 }
   })
 }
+
+// M3 is in no file.
+type MachineNumber = Int where 1 <= it <= 3
+type Stops = List<MachineNumber> where 1 <= it.size <= 5
+
+test "a route has the whole fleet's lists for its stops, and a truck for just those" (
+  a: Life,
+  b: Life,
+  stops: Stops,
+  has_visit: Bool,
+) with scenarios {
+  both = [a.machine("M1"), b.machine("M2")]
+  visit_at = max(both[0].now, both[1].now) + 48h
+  given = time.format(visit_at)[.."2027-01-08T09:00".size]
+  records = both[1].records() + both[0].records()
+
+  with_tool(() => {
+    write_file("slots", "machine,selection,capacity\n{both[0].slot_rows()}{both[1].slot_rows()}")
+    write_file("fills", "machine,date,time\n{both[1].fill_rows()}{both[0].fill_rows()}")
+    write_reads("reads", records.map(((record, _)) => record))
+    rest = if has_visit { "--visit {given} reads" } else { "reads" }
+    whole = refill(rest)
+    parts = whole.stdout.trim_end().split_text("\n\n").list()
+
+    var expected = List<Text>(), loads = List<Int?>()
+    for place, number in stops {
+      if stops[..place].has(number) { continue }
+      if number == 3 {
+        expected.push("Machine M3\nNo fill recorded, no usable read\nNo selections are known.")
+      } else {
+        expected.push(parts[number - 1])
+        for i in 0..2 { loads.push(both[number - 1].load(i, visit_at)) }
+      }
+    }
+
+    if has_visit {
+      sum = sum_of_loads(loads)
+      cargo = if loads.is_empty() { "" } else { "(no product): {sum}\n" }
+      expected.push("Truck for {given}\n{cargo}Total for the truck: {sum}")
+    }
+
+    // These machines' only problems are failed checksums, which every route hears of.
+    has_damage = records.any(((_, is_damaged)) => is_damaged)
+    if has_damage { expected.push(parts[parts.size - 1]) }
+    has_unknown = stops.has(3)
+      or if has_visit {
+        loads.has(none)
+      } else {
+        stops.any(number => both[number - 1].has_unknown())
+      }
+
+    expect refill("{stops.map(number => "--machine M{number}").join(" ")} {rest}")
+      == CommandResult {
+        exit_code: if has_damage or has_unknown { 1 } else { 0 },
+        stdout: "{expected.join("\n\n")}\n",
+        stderr: whole.stderr,
+      }
+  })
+}

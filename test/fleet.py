@@ -82,12 +82,29 @@ def rows(lines, words):
     return [line.split()[:words] for line in lines if line[:1] == "S" and line[1].isdigit()]
 
 
+def truck_rows(truck):
+    return [
+        *(f"{product}: about {load}" for product, load in truck.items()),
+        f"Total for the truck: about {sum(truck.values())}",
+    ]
+
+
 assert rows(run(), 5) == expected, "the refills differ from what the machines sold"
 
 visit = f"{day(WEEKS - 1) + datetime.timedelta(days=DAYS_AHEAD)}T09:00"
 lines = run("--visit", visit)
 assert rows(lines, 7) == expected_loads, "the loads differ from the forecast"
-assert lines[lines.index(f"Truck for {visit}") + 1 :] == [
-    *(f"{product}: about {load}" for product, load in truck.items()),
-    f"Total for the truck: about {sum(truck.values())}",
-], "the truck differs from the loads"
+assert lines[lines.index(f"Truck for {visit}") + 1 :] == truck_rows(truck), "the truck differs"
+
+# A route through every machine, and one through a few. Each names its stops twice.
+lists = "\n".join(lines).split("\n\n")
+for length in (MACHINES, 12):
+    route = rng.sample(range(MACHINES), length)
+    truck = {}
+    for machine in route:
+        for _, product, *_, load in expected_loads[machine * SELECTIONS :][:SELECTIONS]:
+            truck[product] = truck.get(product, 0) + int(load)
+    stops = [f"--machine=M{machine}" for machine in route + route[::-1]]
+    *route_lists, route_truck = "\n".join(run("--visit", visit, *stops)).split("\n\n")
+    assert route_lists == [lists[machine] for machine in route], "the route's lists differ"
+    assert route_truck.splitlines()[1:] == truck_rows(truck), "the route's truck differs"
