@@ -150,6 +150,15 @@ pub fn parse(record: Verified) -> Audit {
 // Whose record it is, even if it can't be used. `parse` stops at the first problem, which may come
 // before the serial number, or before a second one.
 pub fn machine_of(record: Verified) -> Text? {
+  // A record is never taken for one machine's if it names another.
+  claim if result is some(found) {
+    every segment in record.body.split('\n').remaining() {
+      if field(segment, 0) == "ID1" {
+        field(segment, 1).utf8() is some(serial) and (serial == found or serial == "")
+      }
+    }
+  }
+
   var machine = ""
   for segment in record.body.split('\n') {
     if field(segment, 0) != "ID1" { continue }

@@ -1,5 +1,5 @@
 // Gathers the reads of every machine, and makes a refill list for each.
-part fleet_order, fleet_visit
+part fleet_order, fleet_route, fleet_visit
 
 import ./audit { Audit, Count, Counts }
 import ./capacities { Slot }
@@ -438,6 +438,14 @@ pub fn Fleet.refill_lists(
   route: Route = Route {},
 ) -> List<RefillList> {
   claim result.map(list => list.machine) == @machines_on(route, slots, last_fills)
+
+  // Each machine that's named has exactly one list, and no other has any.
+  claim result.all_distinct(list => list.machine)
+  claim every machine in route.stops {
+    any list in result { list.machine == machine }
+  }
+
+  claim route.stops.is_empty() or every list in result { route.stops.has(list.machine) }
 
   // Each list is made from its own machine's reads, fill and slots.
   claim every list in result {

@@ -137,11 +137,12 @@ pub proof fn repeats_and_order_are_ignored(
   slots: Map<Text, Map<Text, Slot>>,
   last_fills: Map<Text, Fill>,
   next_visit_at: Moment?,
+  route: Route,
 ) {
   require same_audits(a.audits, b.audits)
 
-  claim a.refill_lists(slots, last_fills, next_visit_at)
-    == b.refill_lists(slots, last_fills, next_visit_at)
+  claim a.refill_lists(slots, last_fills, next_visit_at, route)
+    == b.refill_lists(slots, last_fills, next_visit_at, route)
 
   prove every machine: Text { a.histories.has(machine) == b.histories.has(machine) }
 
@@ -150,8 +151,8 @@ pub proof fn repeats_and_order_are_ignored(
     a.read_or_filled(last_fills),
     b.read_or_filled(last_fills),
   )
-  prove a.machines(slots, last_fills) == b.machines(slots, last_fills)
-  prove every machine in a.machines(slots, last_fills) {
+  prove a.machines_on(route, slots, last_fills) == b.machines_on(route, slots, last_fills)
+  prove every machine in a.machines_on(route, slots, last_fills) {
     a.list(machine, slots, last_fills, next_visit_at)
       == b.list(machine, slots, last_fills, next_visit_at)
   } by {

@@ -13,9 +13,10 @@ pub proof fn a_visit_changes_only_loads(
   slots: Map<Text, Map<Text, Slot>>,
   last_fills: Map<Text, Fill>,
   visit_at: Moment,
+  route: Route,
 ) {
-  spec plain = fleet.refill_lists(slots, last_fills, none)
-  spec forecasts = fleet.refill_lists(slots, last_fills, visit_at)
+  spec plain = fleet.refill_lists(slots, last_fills, none, route)
+  spec forecasts = fleet.refill_lists(slots, last_fills, visit_at, route)
   claim plain.size == forecasts.size
     and every i in 0..plain.size { differs_only_in_loads(plain[i], forecasts[i]) }
 }
@@ -89,14 +90,15 @@ pub proof fn a_later_visit_never_lowers_a_load(
   last_fills: Map<Text, Fill>,
   early_at: Moment,
   late_at: Moment,
+  route: Route,
 ) {
   require early_at <= late_at
 
-  spec early = fleet.refill_lists(slots, last_fills, early_at)
-  spec late = fleet.refill_lists(slots, last_fills, late_at)
+  spec early = fleet.refill_lists(slots, last_fills, early_at, route)
+  spec late = fleet.refill_lists(slots, last_fills, late_at, route)
   claim early.size == late.size and every i in 0..early.size { loads_no_less(early[i], late[i]) }
 
-  prove every machine in fleet.machines(slots, last_fills) {
+  prove every machine in fleet.machines_on(route, slots, last_fills) {
     loads_no_less(
       fleet.list(machine, slots, last_fills, early_at),
       fleet.list(machine, slots, last_fills, late_at),

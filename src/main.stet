@@ -48,6 +48,8 @@ fn read_table<T: Owned, E: Shown>(file: cli.File, parse: fn(Str) -> T fails E) -
 
 fn located(file_name: Str, line: Int, message: Str) -> Text { "{file_name}:{line}: {message}" }
 
+fn left_out(problem: audit.Problem) -> Text { "left out the record: {problem.message}" }
+
 // A record with a good checksum that would be reported, if its machine were on the route.
 spec fn is_problem_elsewhere(piece: Piece, route: Route) -> Bool {
   :verified(record) = piece else return false
@@ -97,15 +99,33 @@ fn add_pieces(edit machines: Fleet, file_name: Str, pieces: [Piece], route: Rout
     }
   }
 
+  // So is a record that can't be used, unless it's known to be another machine's.
+  claim every piece in pieces {
+    if piece is :verified(record)
+        and audit.parse(record) fails audit.Unusable { line, problem }
+        and not is_problem_elsewhere(piece, route) {
+      result.has(located(file_name, line, left_out(problem)))
+    }
+  }
+
   var problems = List<Text>()
-  for piece in pieces {
+  for done, piece in pieces {
+    invariant every i in 0..done {
+      if pieces[i] is :verified(record)
+          and audit.parse(record) returns read
+          and read.is_before_2010()
+          and (route.stops.is_empty() or route.stops.has(read.machine)) {
+        problems.has(located(file_name, record.line, clock_never_set))
+      }
+    }
+
     match piece {
       // The damage may be in the serial number, so this could be any machine's record.
       :damaged(damage) => problems.push(located(file_name, damage.first_line, damage.message()))
       :verified(record) => {
         read = audit.parse(record) catch e {
           if route.skips(audit.machine_of(record)) { continue }
-          problems.push(located(file_name, e.line, "left out the record: {e.problem.message}"))
+          problems.push(located(file_name, e.line, left_out(e.problem)))
           continue
         }
 

@@ -16,7 +16,12 @@ pub Stop is Shown, FromText {
 pub data Route { stops: List<Text> = [] }
 
 // Each machine that's named, at its first place.
-pub fn Route.machines(self) -> List<Text> { Set.of(@stops).into_list() }
+pub fn Route.machines(self) -> List<Text> {
+  claim every machine: Text { result.has(machine) == @stops.has(machine) }
+  claim result.all_distinct(machine => machine)
+
+  Set.of(@stops).keys()
+}
 
 // What can't be traced to one machine may concern any of them, so it's never skipped.
 pub fn Route.skips(self, machine: Text?) -> Bool {
