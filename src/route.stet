@@ -19,6 +19,11 @@ pub data Route { stops: List<Text> = [] }
 pub fn Route.machines(self) -> List<Text> {
   claim every machine: Text { result.has(machine) == @stops.has(machine) }
   claim result.all_distinct(machine => machine)
+  claim every i in 1..result.size {
+    @stops.find(result[i - 1]) is some(earlier)
+      and @stops.find(result[i]) is some(later)
+      and earlier < later
+  }
 
   Set.of(@stops).keys()
 }
