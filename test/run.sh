@@ -25,6 +25,9 @@ expect_text err "jan-01.dex:2: left out lines 2-11: the record's checksum is 2FA
 expect_text out 'Total to load: 17, plus 1 unknown selection'
 expect_exit 1 "$PROGRAM" --capacities capacities.csv --fills fills.csv --visit 2027-01-08T09:00 *.dex
 expect_text out 'Total for the truck: about 24, plus 1 unknown selection'
+expect_exit 1 "$PROGRAM" --capacities capacities.csv --fills fills.csv --machine VM1002 --machine VM1001 *.dex
+expect_text out 'Machine VM1002'
+expect_text out 'Total to load: 17, plus 1 unknown selection'
 
 expect_exit 2 "$PROGRAM" --capacities missing --fills missing missing
 expect_text err 'no such file or folder'
