@@ -834,6 +834,73 @@ test "there's no forecast for a visit in the past, or with a clock that was neve
   })
 }
 
+// Reads of selection 10 on 28 December and 5 January, with 9 sales between them.
+fn nine_sold(machine: Str) -> Text {
+  cola_read(machine, "261228*0900", 100)
+    + dex("ID1*{machine}\nPA1*10*150\nPA2*109**9\nEA3*1*270105*0900**261228*0900")
+}
+
+test "a planned fill that's already in the log doesn't empty the truck" with scenarios {
+  with_tool(() => {
+    write_tables(
+      ["A,10,20,Cola", "B,10,20,Gum", "C,10,20,Water"],
+      ["A,2026-12-28,09:00", "A,2027-01-08,09:00", "B,2027-01-08,", "C,2027-01-08,03:00"],
+    )
+    write_reads("a.dex", [nine_sold("A"), nine_sold("B")])
+    write_reads("c.dex", [cola_read("C", "270107*0300", 100), cola_read("C", "270108*0300", 112)])
+
+    expect refill("--visit 2027-01-08T09:00 a.dex c.dex") == CommandResult {
+      exit_code: 1,
+      stdout: """
+        Machine A
+        Filled 2027-01-08 09:00:00, last read 2027-01-05 09:00:00
+        Selection  Product  Capacity     Sold   Refill     Load  Note
+        10         Cola           20  unknown  unknown  unknown  the fill is on the day of the visit
+        Total to load: unknown
+
+        Machine B
+        Filled 2027-01-08, last read 2027-01-05 09:00:00
+        Selection  Product  Capacity     Sold   Refill     Load  Note
+        10         Gum            20  unknown  unknown  unknown  the fill is on the day of the visit
+        Total to load: unknown
+
+        Machine C
+        Filled 2027-01-08 03:00:00, last read 2027-01-08 03:00:00
+        Selection  Product  Capacity     Sold   Refill     Load  Note
+        10         Water          20  unknown  unknown  about 3  the last read was at the fill
+        Total to load: about 3
+
+        Truck for 2027-01-08T09:00
+        Cola: unknown
+        Gum: unknown
+        Water: about 3
+        Total for the truck: about 3, plus 2 unknown selections
+
+        """,
+    }
+  })
+}
+
+test "a visit with no time is on the day of that date's fill, and of no other" with scenarios {
+  with_tool(() => {
+    write_tables(
+      ["A,10,20,Cola", "B,10,20,Gum", "C,10,20,Water"],
+      ["A,2027-01-08,09:00", "B,2027-01-07,09:00", "C,2027-01-09,09:00"],
+    )
+    write_reads("a.dex", [nine_sold("A"), nine_sold("B"), nine_sold("C")])
+
+    outcome = refill("--visit 2027-01-08 a.dex")
+    expect outcome.exit_code == 1
+    expect outcome.stdout.lines().filter(line => line.starts_with("10 ")) == [
+      "10         Cola           20  unknown  unknown  unknown  the fill is on the day of the visit",
+      "10         Gum            20  unknown  unknown  about 2  no read since the fill",
+      "10         Water          20  unknown  unknown  unknown  the visit is in the past",
+    ]
+    expect outcome.stdout.ends_with("Total for the truck: about 2, plus 2 unknown selections\n")
+    expect refill("--visit 2027-01-09T00:01 a.dex").stdout.contains("Cola: about 1\n")
+  })
+}
+
 // Three machines were filled on the 1st, and read then and on the 5th. A count in VM2 went
 // backward.
 fn with_three_machines(scene: fn()) {
