@@ -516,6 +516,16 @@ pub fn Fleet.refill_lists(
     }
   }
 
+  // A fill that may be the visit itself is never taken as done. A Load with a number takes a read
+  // that could be from the fill on, or else a visit after the fill's day.
+  claim every list in result {
+    if next_visit_at is some(at) and list.lines.any(line => line.load is some(:about(_))) {
+      list.fill is some(fill)
+        and list.last_read_at is some(read_at)
+        and (read_at >= fill.earliest() - 15m or at > fill.date.start_of_day() + 24h)
+    }
+  }
+
   @machines_on(route, slots, last_fills)
     .map(machine => @list(machine, slots, last_fills, next_visit_at))
 }

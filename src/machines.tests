@@ -281,17 +281,22 @@ pub fn Machine.check(self, output: Str) {
 
 pub fn Machine.has_unknown(self) -> Bool { @answer(0) is :unknown or @answer(1) is :unknown }
 
-// The number that a forecast starts from. It's 0 if the machine hasn't been read since its fill.
-fn Machine.counted(self, i: Int) -> Int? {
+// The number that a forecast starts from. It's 0 if the machine hasn't been read since its fill,
+// unless that fill may be the visit itself.
+fn Machine.counted(self, i: Int, visit_at: Moment) -> Int? {
   fill = @last_fill()
-  if @last_read().at < fill.at and not fill.is_near(@last_read().at) { return 0 }
+  if @last_read().at < fill.at and not fill.is_near(@last_read().at) {
+    is_a_later_day = time.date(visit_at - 1s).day_number() > time.date(fill.at).day_number()
+    return if is_a_later_day { 0 } else { none }
+  }
+
   (:exactly(count) | :up_to(count)) = @answer_from_counts(i) else return none
   if @was_last_read_by_fill() { 0 } else { count }
 }
 
 // What README.md says to load at a visit. It counts up to the expected sales, and doesn't divide.
 pub fn Machine.load(self, i: Int, visit_at: Moment) -> Int? {
-  counted = try @counted(i)
+  counted = try @counted(i, visit_at)
   fill = @last_fill()
   latest = @last_read()
   start = max(latest.at, if fill.has_time { fill.at } else { time.date(fill.at).start_of_day() })
