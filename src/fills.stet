@@ -20,6 +20,8 @@ pub fn Fill.earliest(self) -> Moment {
   if @time is some(of_day) { @date.at(of_day) } else { @date.start_of_day() }
 }
 
+pub fn Fill.day_ends_at(self) -> Moment { @date.start_of_day() + 24h }
+
 // On the same day, a fill with a time is preferred to one without.
 fn Fill.rank(self) -> (Int, Int) { (@date.day_number(), @time?.ms_since_midnight() else -1) }
 

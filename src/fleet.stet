@@ -188,6 +188,11 @@ spec fn History.has_sold(self, sold: Amount, selection: Str, visit: Visit?) -> B
 
 fn History.sold(self, selection: Str, visit: Visit?) -> Amount {
   claim @has_sold(result, selection, visit)
+  claim if result is :unknown(doubt) {
+    doubt != :last_read_at_fill
+  } else {
+    visit is some(since) and @last_read_at is some(last) and last >= since.from
+  }
 
   last_read_at = @last_read_at else return :unknown(:never_read)
   since = visit else return :unknown(:never_filled)
@@ -247,6 +252,7 @@ fn History.load(
     result == forecast.load(sold, capacity, own, Outlook {
       start,
       visit_at: next_visit_at,
+      fill_day_ends_at: filled.date.start_of_day() + 24h,
       has_unset_clock,
     })
   }
@@ -258,11 +264,12 @@ fn History.load(
   }
 
   last_read_at = @last_read_at else return :unknown(:never_read)
-  filled_at = fill?.earliest() else return :unknown(:never_filled)
+  filled = fill else return :unknown(:never_filled)
   readings = @readings.get(selection) else return :unknown(:not_counted)
   outlook = Outlook {
-    start: max(last_read_at, filled_at),
+    start: max(last_read_at, filled.earliest()),
     visit_at: next_visit_at,
+    fill_day_ends_at: filled.day_ends_at(),
     has_unset_clock: @has_unset_clock,
   }
 

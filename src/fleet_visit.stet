@@ -45,11 +45,12 @@ proof fn a_later_visit_never_lowers_a_line(
   }
 
   last_read_at = history.last_read_at else return
-  filled_at = fill?.earliest() else return
+  filled = fill else return
   readings = history.readings.get(line.selection) else return
   outlook = Outlook {
-    start: max(last_read_at, filled_at),
+    start: max(last_read_at, filled.earliest()),
     visit_at: early_at,
+    fill_day_ends_at: filled.day_ends_at(),
     has_unset_clock: history.has_unset_clock,
   }
 

@@ -9,7 +9,12 @@ const shortest_history = 24h
 pub type Load = about(Count) | unknown(Doubt)
 
 // What all of a machine's forecasts have in common. Sales are expected from `start` to `visit_at`.
-pub data Outlook { start: Moment, visit_at: Moment, has_unset_clock: Bool }
+pub data Outlook {
+  start: Moment,
+  visit_at: Moment,
+  fill_day_ends_at: Moment,
+  has_unset_clock: Bool,
+}
 
 // It's kept as a fraction, so that a forecast is only rounded once.
 data Rate { sales: Count, over: Duration } where over >= shortest_history
@@ -114,6 +119,8 @@ pub fn load(sold: Amount, capacity: Count?, readings: [Reading], outlook: Outloo
     result == :unknown(:no_capacity)
   } else if outlook.visit_at < outlook.start {
     result == :unknown(:visit_in_past)
+  } else if sold == :unknown(:no_read_since_fill) and outlook.visit_at <= outlook.fill_day_ends_at {
+    result == :unknown(:fill_on_visit_day)
   } else if rate(readings) is none {
     result == :unknown(:too_little_history)
   } else {
@@ -146,6 +153,12 @@ pub fn load(sold: Amount, capacity: Count?, readings: [Reading], outlook: Outloo
   if outlook.has_unset_clock { return :unknown(:clock_never_set) }
   room = capacity else return :unknown(:no_capacity)
   if outlook.visit_at < outlook.start { return :unknown(:visit_in_past) }
+
+  // The fill may be this very visit, logged ahead, and then the machine isn't full yet.
+  if sold is :unknown(:no_read_since_fill) and outlook.visit_at <= outlook.fill_day_ends_at {
+    return :unknown(:fill_on_visit_day)
+  }
+
   selling = rate(readings) else return :unknown(:too_little_history)
   :about(Int(min(selling.expected_sales(outlook.visit_at - outlook.start) + counted, room)))
 }

@@ -64,7 +64,12 @@ test "every four reads on these days give the rate that the rule does" {
 }
 
 fn days_ahead(days: Int) -> Outlook {
-  Outlook { start: day(40), visit_at: day(40 + days), has_unset_clock: false }
+  Outlook {
+    start: day(40),
+    visit_at: day(40 + days),
+    fill_day_ends_at: day(39),
+    has_unset_clock: false,
+  }
 }
 
 fn nine_a_fortnight() -> List<Reading> { readings_on([(26, 50), (40, 59)]) }
@@ -96,6 +101,8 @@ test "an unknown load gives the first reason that holds" {
   expect load(unread, none, [], unset) == :unknown(:clock_never_set)
   expect load(unread, none, [], days_ahead(-1)) == :unknown(:no_capacity)
   expect load(unread, 20, [], days_ahead(-1)) == :unknown(:visit_in_past)
+  fill_day = Outlook { ..days_ahead(1), fill_day_ends_at: day(41) }
+  expect load(unread, 20, [], fill_day) == :unknown(:fill_on_visit_day)
   expect load(unread, 20, [], days_ahead(0)) == :unknown(:too_little_history)
 }
 

@@ -30,6 +30,7 @@ pub table Doubt      | message: Str {
   not_counted        | "no lifetime count in the latest read"
   no_capacity        | "no capacity given"
   visit_in_past      | "the visit is in the past"
+  fill_on_visit_day  | "the fill is on the day of the visit"
   too_little_history | "too little history"
 }
 
