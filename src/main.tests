@@ -160,6 +160,45 @@ test "losing the read nearest to a fill with a time loses no sales" with scenari
   })
 }
 
+const up_to_nineteen = "up to 19  up to 19  the count at the fill is uncertain"
+
+test "a lost read loses no sales of a selection that the record naming it lacks" with scenarios {
+  with_tool(() => {
+    write_tables(["M1,10,20,Cola", "M1,11,20,Water"], ["M1,2026-12-28,"])
+    write_file("a", counts_read("M1", "261221*0900", [("10", 90), ("11", 90)]))
+    write_file("b", dex("ID1*M1\nPA1*10\nPA1*11\nPA2*106**6\nEA3**261228*1500**261228*0900"))
+    both = "PA1*10\nPA2*109**3\nPA1*11\nPA2*109**3"
+    write_file("c", dex("ID1*M1\n{both}\nEA3**270105*0900**261228*1500"))
+    expect refill("a b c") == CommandResult {
+      stdout: """
+        Machine M1
+        Filled 2026-12-28, last read 2027-01-05 09:00:00
+        Selection  Product  Capacity      Sold    Refill  Note
+        10         Cola           20  {up_to_nineteen}
+        11         Water          20   up to 9   up to 9  the count at the fill is uncertain
+        Total to load: up to 28
+
+        """,
+    }
+
+    expect refill("b c").stdout.ends_with("Total to load: up to 9, plus 1 unknown selection\n")
+  })
+}
+
+test "a lost read loses no sales if the record naming it has no selections" with scenarios {
+  // The last record names the lost read too, if the machine doesn't update that time.
+  named = each("261228*0914", "261228*0900")
+  with_tool(() => {
+    write_cola_tables(1, "M1,2026-12-28,09:00")
+    write_file("a", cola_read("M1", "261221*0900", 90))
+    write_file("b", dex("ID1*M1\nEA3**261228*0914**261228*0900"))
+    write_file("c", read_after(named, "270105*0900", "109**3"))
+    outcome = refill("a b c")
+    expect outcome.stdout.ends_with("{up_to_nineteen}\nTotal to load: up to 19\n")
+    expect outcome.exit_code == 0
+  })
+}
+
 test "a read that names a later one as its previous isn't taken for an old one" with scenarios {
   with_tool(() => {
     write_file("slots", "machine,selection,capacity\nM1,10,20\n")
