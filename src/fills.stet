@@ -61,7 +61,7 @@ spec fn distance(a: Moment, b: Moment) -> Int {
 }
 
 // `read_at` is within 15 minutes of the fill, and no read is nearer, or as near and earlier.
-spec fn is_nearest(read_at: Moment, fill_at: Moment, read_times: [Moment]) -> Bool {
+pub spec fn is_nearest(read_at: Moment, fill_at: Moment, read_times: [Moment]) -> Bool {
   distance(read_at, fill_at) <= 15m.micros() and every other in read_times {
     distance(read_at, fill_at) < distance(other, fill_at)
       or (distance(read_at, fill_at) == distance(other, fill_at) and read_at <= other)

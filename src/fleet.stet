@@ -1,5 +1,5 @@
 // Gathers the reads of every machine, and makes a refill list for each.
-part fleet_order, fleet_route, fleet_visit
+part fleet_lost, fleet_order, fleet_route, fleet_visit
 
 import ./audit { Audit, Count, Counts }
 import ./capacities { Slot }

@@ -123,7 +123,7 @@ test "every mix of fields that the reads at a fill leave out gives the right ref
   var machine = Machine("M1", [255, 4])
   machine.run(24h, [3, 1])
   machine.apply(:fill(each(false, true)))
-  for _ in 0..3 {
+  for _ in 0..each(2, 3) {
     machine.apply(:read(each(:kept, :lost), each(Omission.all), true))
     machine.run(5m, [3, 1])
   }

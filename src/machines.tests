@@ -237,11 +237,11 @@ fn Machine.check_against_real_sales(self, i: Int, answer: Answer) {
     return
   }
 
-  // Another read at the fill passes for the lost one if no record with the count names that one.
+  // Another read at the fill passes for the lost one if no record names that one.
   if taken is some(lost)
       and not lost.is_here()
       and @reads.first_where(read => read.at > lost.at) is some(next) {
-    names_it = next.is_here() and next.has_count(i) and next.previous is not none
+    names_it = next.is_here() and next.previous is not none
     if fill.is_near(next.at) and not names_it { return }
   }
 
