@@ -24,6 +24,7 @@
     selections included.
 13. A machine's list is the same whether I name it or list the whole fleet.
 14. Each machine that I name is listed, and counted in the truck, exactly once, and no other is.
+15. A lost read at the fill that any record names loses no sales, whichever counts that record lacks.
 
 ## Other rules
 - Serial numbers and selections are compared as they're written, apart from spaces around them, so
@@ -36,12 +37,13 @@
 - A selection with no lifetime count in the machine's latest read is unknown.
 - Two reads with the same time and different lifetime counts make the selection unknown, unless
   they're older than the read that it's measured from.
-- If the first read at a fill names an earlier one there, that one is missing, and the fill is treated
-  as having no read. So a drop counts from the last read before the fill. For a fill with a time, the
-  missing read has to be at least as near to it.
+- A machine's first read at the fill is the earliest there that's here or that any of its records
+  names. If it's missing, the fill is treated as having no read, so a drop counts from the last read
+  before the fill. For a fill with a time, a missing read has to be at least as near to it as any here.
 - If the read at the fill has no lifetime count for a selection, it's missing for that selection.
 - A missing count is worked back only from the first read with a count from the fill on, and never to
-  a read that's later than the machine's first at the fill.
+  a read that's later than the machine's first at the fill. Nor is it worked back past a later
+  record that lacks the count, as it could be if the machine doesn't update its previous read's time.
 - A missing read that's later than the one measured from doesn't turn an exact number into "up to".
 - If a read is dated before the fill but names one from the fill on as its previous, the clock was
   set back. The refill is then unknown until the next fill, or until that record is taken out. It's

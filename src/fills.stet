@@ -68,16 +68,21 @@ pub spec fn is_nearest(read_at: Moment, fill_at: Moment, read_times: [Moment]) -
   }
 }
 
-fn whole_day(date: time.Date, read_times: [Moment]) -> Visit {
-  from = date.start_of_day()
-  to = from + 24h - 1s
-  during = read_times.filter(read_at => from <= read_at <= to)
-  Visit { from, first_by: during.min_by(read_at => read_at) else to, to }
-}
-
 // A fill with no time takes in its whole day. One with a time takes the nearest read within the
 // leeway, and of two that are as near, the earlier, which errs toward loading more.
-pub fn Fill.visit(self, read_times: [Moment]) -> Visit {
+fn Fill.span(self, read_times: [Moment]) -> (Moment, Moment) {
+  of_day = @time else return (@date.start_of_day(), @day_ends_at() - 1s)
+  at = @date.at(of_day)
+  near = read_times.filter(read_at => at - leeway <= read_at <= at + leeway)
+  nearest =
+    near.min_by(read_at => ((read_at - at).abs(), read_at)) else return (at - leeway, at + leeway)
+
+  // It begins as early as a nearer read could have been, in case that one's file is missing.
+  (at - (nearest - at).abs(), nearest)
+}
+
+// `named_times` are the reads that the machine's records name as their previous.
+pub fn Fill.visit(self, read_times: [Moment], named_times: [Moment]) -> Visit {
   // Reads are timed to the second.
   claim if @time is none {
     every read_at: Moment {
@@ -107,18 +112,24 @@ pub fn Fill.visit(self, read_times: [Moment]) -> Visit {
       <= 15m.micros()
   }
 
-  // No read at the fill is earlier than `first_by`, and if there are any, it's the first of them.
-  claim every read_at in read_times { not (result.from <= read_at < result.first_by) }
-  claim read_times.has(result.first_by) or result.first_by == result.to
+  // No read at the fill, here or named, is earlier than `first_by`, and if there are any, it's the
+  // first of them.
+  claim every at in read_times { not (result.from <= at < result.first_by) }
+  claim every at in named_times { not (result.from <= at < result.first_by) }
+  claim read_times.has(result.first_by)
+    or named_times.has(result.first_by)
+    or result.first_by == result.to
 
-  of_day = @time else return whole_day(@date, read_times)
-  at = @date.at(of_day)
-  near = read_times.filter(read_at => at - leeway <= read_at <= at + leeway)
-  nearest = near.min_by(read_at => ((read_at - at).abs(), read_at))
-    else return Visit { from: at - leeway, first_by: at + leeway, to: at + leeway }
+  claim if result.next_read_at is some(next) { read_times.has(next) and next > result.first_by }
+  claim every at in read_times {
+    if at > result.first_by { result.next_read_at is some(next) and next <= at }
+  }
 
-  // The visit begins as early as a nearer read could have been, in case that one's file is missing.
-  Visit { from: at - (nearest - at).abs(), first_by: nearest, to: nearest }
+  (from, to) = @span(read_times)
+  during = (read_times + named_times).filter(at => from <= at <= to)
+  first_by = during.min_by(at => at) else to
+  later = read_times.filter(at => at > first_by)
+  Visit { from, first_by, to, next_read_at: later.min_by(at => at) }
 }
 
 spec fn is_on(at: Moment, date: time.Date) -> Bool {
@@ -142,10 +153,29 @@ pub fn Fill.is_too_soon(self, read_at: Moment, known_times: [Moment]) -> Bool {
   that_day.min_by(at => at) is some(first) and read_at <= first + leeway
 }
 
-// Repeating a read, or changing the order of the reads, doesn't move the visit or its 15 minutes.
-pub proof fn repeats_and_order_are_ignored(fill: Fill, a: [Moment], b: [Moment]) {
-  require (every at in a { b.has(at) }), (every at in b { a.has(at) })
+pub spec fn same_times(a: [Moment], b: [Moment]) -> Bool {
+  (every at in a { b.has(at) }) and (every at in b { a.has(at) })
+}
 
-  claim fill.visit(a) == fill.visit(b)
+// Repeating a read, or changing the order of the reads, doesn't move the visit.
+pub proof fn same_times_give_the_same_visit(
+  fill: Fill,
+  a: [Moment],
+  b: [Moment],
+  named_by_a: [Moment],
+  named_by_b: [Moment],
+) {
+  require same_times(a, b), same_times(named_by_a, named_by_b)
+
+  claim fill.visit(a, named_by_a) == fill.visit(b, named_by_b)
+
+  prove fill.span(a) == fill.span(b)
+  prove fill.visit(a, named_by_a).first_by == fill.visit(b, named_by_b).first_by
+}
+
+// Nor does it move the 15 minutes after the fill.
+pub proof fn same_times_give_the_same_leeway(fill: Fill, a: [Moment], b: [Moment]) {
+  require same_times(a, b)
+
   claim every read_at: Moment { fill.is_too_soon(read_at, a) == fill.is_too_soon(read_at, b) }
 }

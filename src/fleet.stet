@@ -175,6 +175,8 @@ fn History.add(edit self, audit: Audit) {
   @selections.extend(audit.selections)
 }
 
+fn History.visit(self, fill: Fill?) -> Visit? { fill?.visit(@read_times, @previous_read_times) }
+
 // The sales come from the selection's own readings, and are unknown if the latest read lacks it.
 spec fn History.has_sold(self, sold: Amount, selection: Str, visit: Visit?) -> Bool {
   if @last_read_at is none { return sold == :unknown(:never_read) }
@@ -342,7 +344,7 @@ spec fn History.has_list(
   slots: Map<Text, Slot>,
   next_visit_at: Moment?,
 ) -> Bool {
-  visit = list.fill?.visit(@read_times)
+  visit = @visit(list.fill)
   list.location == @location
     and list.last_read_at == @last_read_at
     and list.lines.map(line => line.selection) == listed_first(slots.keys(), @selections)
@@ -362,7 +364,7 @@ fn History.list(
     and result.fill == fill
     and @has_list(result, slots, next_visit_at)
 
-  visit = fill?.visit(@read_times)
+  visit = @visit(fill)
   doubt = @doubt(fill)
   selections = listed_first(slots.keys(), @selections)
   RefillList {
@@ -389,15 +391,14 @@ spec fn is_after_the_visit(audit: Audit, fill: Fill, audits: [Audit]) -> Bool {
 proof fn a_number_takes_a_later_read(history: History, machine: Str, selection: Str, fill: Fill?) {
   require every audit in history.audits { audit.machine == machine }
 
-  claim if history.sold(selection, fill?.visit(history.read_times)) is not :unknown(_)
+  claim if history.sold(selection, history.visit(fill)) is not :unknown(_)
       and history.doubt(fill) is none {
     fill is some(last)
       and any audit in history.audits { is_after_the_visit(audit, last, history.audits) }
   }
 
-  last = fill else return
   last_read_at = history.last_read_at else return
-  visit = last.visit(history.read_times)
+  visit = history.visit(fill) else return
   if history.sold(selection, visit) is :unknown(_) { return }
   prove last_read_at >= visit.from
   prove history.known_times().has(last_read_at)

@@ -65,7 +65,7 @@ proof fn same_audits_give_the_same_doubt(a: History, b: History, fill: Fill?) {
   prove every at: Moment { a.known_times().has(at) == b.known_times().has(at) }
 
   if fill is some(last) {
-    fills.repeats_and_order_are_ignored(last, a.known_times(), b.known_times())
+    fills.same_times_give_the_same_leeway(last, a.known_times(), b.known_times())
   }
 }
 
@@ -85,12 +85,14 @@ proof fn same_audits_give_the_same_list(
   prove a.location == b.location
 
   if fill is some(last) {
-    fills.repeats_and_order_are_ignored(last, a.read_times, b.read_times)
+    fills.same_times_give_the_same_visit(
+      last, a.read_times, b.read_times, a.previous_read_times, b.previous_read_times,
+    )
   }
 
   same_names_are_listed_alike(slots.keys(), a.selections, b.selections)
-  visit = fill?.visit(a.read_times)
-  prove visit == fill?.visit(b.read_times)
+  visit = a.visit(fill)
+  prove visit == b.visit(fill)
   doubt = a.doubt(fill)
   same_audits_give_the_same_doubt(a, b, fill)
   prove every selection in listed_first(slots.keys(), a.selections) {

@@ -181,10 +181,12 @@ fn Machine.answer_from_counts(self, i: Int) -> Answer {
   filled_at = fill.read_in(here)?.at
   reads = here.filter(read => read.has_count(i))
   first = reads.first_where(read => read.at >= (filled_at else fill.at)) else return :unknown
-  is_at_fill = first.at == filled_at
-    and not (first.previous is some(at)
-      and fill.is_near(at)
-      and fill.rank(at) < fill.rank(first.at))
+  named = here.filter_map(read => read.previous).filter(at => {
+    fill.is_near(at) and fill.rank(at) <= fill.rank(filled_at else at)
+  })
+
+  first_at_fill = [filled_at, named.min()].filter_map(at => at).min()
+  is_at_fill = first.at == first_at_fill
   start = if is_at_fill {
     first
   } else {
@@ -209,7 +211,8 @@ fn Machine.answer_from_counts(self, i: Int) -> Answer {
   if first.omits is :nothing | :cola
       and first.previous is some(at)
       and at > start.at
-      and if filled_at is some(latest_at) {
+      and not here.any(read => (first_at_fill else fill.at) < read.at < first.at)
+      and if first_at_fill is some(latest_at) {
         at <= latest_at
       } else {
         at < fill.at or fill.is_near(at)

@@ -12,9 +12,13 @@ pub data Reading {
   since_read: SinceRead? = none,
 }
 
-// A read from `from` to `to` counts as having been taken at the fill. The machine's first one was
-// no later than `first_by`, which one selection's readings can't show if that read left it out.
-pub data Visit { from: Moment, first_by: Moment, to: Moment } where from <= first_by <= to
+// What all of a machine's records show about its fill. One selection's readings can't show it,
+// since a record may leave that selection out.
+//
+// A read from `from` to `to` counts as having been taken at the fill. The first one was no later
+// than `first_by`, and `next_read_at` is the earliest read after that whose record is here.
+pub data Visit { from: Moment, first_by: Moment, to: Moment, next_read_at: Moment? = none }
+  where from <= first_by <= to
 
 pub table Doubt      | message: Str {
   went_backward      | "the lifetime count went backward"
@@ -49,18 +53,9 @@ spec fn is_last_before(reading: Reading, visit: Visit, readings: [Reading]) -> B
     and every other in readings { other.at <= reading.at or other.at >= visit.from }
 }
 
-// There's a reading from the first read at the fill, which doesn't name an earlier one there.
+// There's a reading from the first read at the fill.
 spec fn has_first_read(visit: Visit, readings: [Reading]) -> Bool {
-  (any reading in readings { visit.from <= reading.at <= visit.first_by })
-    and every first in readings {
-      if is_first(first, visit, readings) and first.previous_read_at is some(at) {
-        at < visit.from or at >= first.at
-      }
-    }
-}
-
-fn follows_read_at_fill(reading: Reading, visit: Visit) -> Bool {
-  reading.previous_read_at is some(at) and visit.from <= at < reading.at
+  any reading in readings { visit.from <= reading.at <= visit.first_by }
 }
 
 // The time of the read to measure from: the first at the fill, or if that's missing, the last
@@ -82,13 +77,7 @@ fn start_time(visit: Visit, readings: [Reading]) -> Moment? {
   }
 
   during = readings.filter(reading => visit.from <= reading.at <= visit.first_by)
-  if during.min_by(reading => reading.at) is some(first)
-      and not during.any(
-        reading => reading.at == first.at and follows_read_at_fill(reading, visit)
-      ) {
-    return first.at
-  }
-
+  if during.min_by(reading => reading.at) is some(first) { return first.at }
   before = readings.filter(reading => reading.at < visit.from)
   before.max_by(reading => reading.at)?.at
 }
@@ -144,13 +133,14 @@ fn disagrees(in_order: [Reading]) -> Bool {
   false
 }
 
-// Works back to the lifetime count at the read before this one, if that read's file is missing and
-// it was nearer to the fill than the one at `start`. This is the only use of the count since the
-// last read. If the machine didn't reset that count, the result is too low, which errs toward
-// loading more.
+// Works back to the lifetime count at the read before this one, if that read's file is missing, it
+// was nearer to the fill than the one at `start`, and no read since the fill came between the two.
+// This is the only use of the count since the last read. If the machine didn't reset that count,
+// the result is too low, which errs toward loading more.
 fn count_at_missing_read(reading: Reading, visit: Visit, start: Moment?) -> Lifetime? {
   missing_at = try reading.previous_read_at
   if missing_at > visit.first_by or missing_at >= reading.at { return none }
+  if visit.next_read_at is some(at) and at < reading.at { return none }
   if start is some(at) and missing_at <= at { return none }
   Lifetime.of(Int(reading.lifetime) - Int(try reading.since_read))
 }
@@ -263,12 +253,13 @@ spec fn missing_count(reading: Reading, visit: Visit, readings: [Reading]) -> In
   count = Int(reading.lifetime) - Int(try reading.since_read)
   is_nearest = every other in readings { other.at < at or other.at >= visit.from }
   names_it = is_first(reading, visit, readings) and at <= visit.first_by and at < reading.at
-  if names_it and is_nearest and count >= 0 { count } else { none }
+  is_next = reading.at <= (visit.next_read_at else reading.at)
+  if names_it and is_nearest and is_next and count >= 0 { count } else { none }
 }
 
 // What a reading shows that the lifetime count had reached by the fill. If reads with the same time
 // differ about a missing count, only the lowest is believed.
-spec fn lower_limit(reading: Reading, visit: Visit, readings: [Reading]) -> Int? {
+pub spec fn lower_limit(reading: Reading, visit: Visit, readings: [Reading]) -> Int? {
   if is_last_before(reading, visit, readings) { return Int(reading.lifetime) }
   count = try missing_count(reading, visit, readings)
   is_lowest = every other in readings {
@@ -534,6 +525,23 @@ pub proof fn repeats_and_order_are_ignored(visit: Visit, a: [Reading], b: [Readi
   prove measure(visit, start, left) == measure(visit, start, right)
 }
 
+// If no count that it could be measured from is above `count`, a number covers every sale since.
+pub proof fn a_number_covers_the_sales_above(visit: Visit, readings: [Reading], count: Lifetime) {
+  require every reading in readings { reading.at > visit.first_by or reading.lifetime <= count }
+  require every reading in readings {
+    if lower_limit(reading, visit, readings) is some(limit) { limit <= Int(count) }
+  }
+
+  claim if sold_since(visit, readings) is :exactly(sold) | :at_most(sold) {
+    every later in readings {
+      if later.at >= visit.from { sold >= Int(later.lifetime) - Int(count) }
+    }
+  }
+
+  last = readings.max_by(reading => reading.at) else return
+  prove is_latest(last, readings)
+}
+
 // `next` is the read after `lost`. It names it, and has counted at least the sales since: more, if
 // that count wasn't reset.
 spec fn comes_after(next: Reading, lost: Reading, readings: [Reading]) -> Bool {
@@ -552,6 +560,7 @@ pub proof fn a_lost_read_loses_no_sales(
   next: Reading,
 ) {
   require is_at_fill(lost, visit), readings.has(next), comes_after(next, lost, readings)
+  require visit.first_by <= lost.at
   require never_drops(readings + [lost]), ties_agree(readings)
 
   claim if sold_since(visit, readings) is :exactly(sold) | :at_most(sold) {
@@ -559,11 +568,9 @@ pub proof fn a_lost_read_loses_no_sales(
   }
 
   // Unless the clock was set back, it's unknown only if the machine had an earlier read at the
-  // fill.
+  // fill, or another before `next`.
   claim if sold_since(visit, readings) is :unknown(doubt) and doubt != :clock_set_back {
-    visit.first_by < lost.at
-      or (doubt == :first_read_missing
-        and any earlier in readings { visit.from <= earlier.at < lost.at })
+    visit.first_by < lost.at or (visit.next_read_at is some(at) and at < next.at)
   }
 
   prove never_drops(readings)
@@ -571,7 +578,9 @@ pub proof fn a_lost_read_loses_no_sales(
     if reading.at < lost.at { reading.lifetime <= lost.lifetime }
   }
 
-  prove if is_first(next, visit, readings) and lost.at <= visit.first_by {
+  prove if is_first(next, visit, readings)
+      and lost.at <= visit.first_by
+      and next.at <= (visit.next_read_at else next.at) {
     missing_count(next, visit, readings) is some(count) and count <= Int(lost.lifetime)
   }
 }

@@ -2,6 +2,9 @@ fn hour(n: Int) -> Moment { Moment.from_seconds(n * 3600) }
 
 fn visit() -> Visit { Visit { from: hour(10), first_by: hour(12), to: hour(12) } }
 
+// A record names a read at the start of the visit.
+fn read_from_ten() -> Visit { Visit { ..visit(), first_by: hour(10) } }
+
 // Each read is an hour and a lifetime count.
 fn sold(reads: [(Int, Int)]) -> Amount {
   readings = reads.map(((at, count)) => Reading { at: hour(at), lifetime: Lifetime(count) })
@@ -59,16 +62,16 @@ test "if the file from the fill is missing, the next read recovers its count" {
 
 test "if the first of two reads at the fill is missing, the second doesn't stand in for it" {
   later = [after(10, 12, 106, 6), after(12, 30, 109, 3)]
-  expect sold_since(visit(), later + [after(0, 10, 100, 7)]) == :at_most(9)
-  expect sold_since(visit(), later) == :at_most(9)
-  expect sold_since(visit(), later + [after(0, 5, 90, 7)]) == :at_most(9)
+  expect sold_since(read_from_ten(), later + [after(0, 10, 100, 7)]) == :at_most(9)
+  expect sold_since(read_from_ten(), later) == :at_most(9)
+  expect sold_since(read_from_ten(), later + [after(0, 5, 90, 7)]) == :at_most(9)
 }
 
 test "if the missing first read's count can't be worked back, it takes a read before the fill" {
   second = Reading { ..after(10, 12, 106, 6), since_read: none }
-  expect sold_since(visit(), [after(0, 5, 90, 7), second]) == :at_most(16)
-  expect sold_since(visit(), [after(0, 5, 900, 7), second]) == :unknown(:went_backward)
-  expect sold_since(visit(), [second]) == :unknown(:first_read_missing)
+  expect sold_since(read_from_ten(), [after(0, 5, 90, 7), second]) == :at_most(16)
+  expect sold_since(read_from_ten(), [after(0, 5, 900, 7), second]) == :unknown(:went_backward)
+  expect sold_since(read_from_ten(), [second]) == :unknown(:first_read_missing)
 }
 
 test "a read at the fill is the first unless it names an earlier one there" {
