@@ -434,6 +434,73 @@ test "a read that only names one from before 2010 is used as any other" with sce
   })
 }
 
+const set_back = "the clock was set back"
+
+fn set_back_message(location: Str) -> Text {
+  "refill: {location}: {set_back}: the read is dated before the one that it names as its previous\n"
+}
+
+test "a set-back read doesn't pass for the lost one at the fill" with scenarios {
+  with_tool(() => {
+    write_cola_tables(1, "M1,2026-12-28,")
+    write_file("a", cola_read("M1", "261221*0900", 90))
+    write_file("b", read_after("261228*0900", "261228*0830", "109**9"))
+    write_file("c", read_after("261228*0830", "261230*0830", "112**3"))
+    expect refill("a b c") == CommandResult {
+      exit_code: 1,
+      stdout: "{unknown_list("M1", "2026-12-28", "2026-12-30 08:30:00", set_back)}\n{one_problem}",
+      stderr: set_back_message("b:2"),
+    }
+  })
+}
+
+test "a set-back clock is noticed for a selection that its record lacks" with scenarios {
+  with_tool(() => {
+    write_tables(["M1,10,20,Cola", "M1,11,20,Water"], ["M1,2026-12-28,09:00"])
+    write_file("a", counts_read("M1", "261228*0900", [("10", 100), ("11", 50)]))
+    write_file("b", counts_read("M1", "270102*0900", [("10", 104), ("11", 52)]))
+    write_file("c", dex("ID1*M1\nPA1*10\nPA1*11\nPA2*55\nEA3**260105*0900**270102*0900"))
+    expect refill("a b c") == CommandResult {
+      exit_code: 1,
+      stdout: """
+        Machine M1
+        Filled 2026-12-28 09:00:00, last read 2027-01-02 09:00:00
+        Selection  Product  Capacity     Sold   Refill  Note
+        10         Cola           20  unknown  unknown  the clock was set back
+        11         Water          20  unknown  unknown  the clock was set back
+        Total to load: unknown
+
+        {one_problem}
+        """,
+      stderr: set_back_message("c:2"),
+    }
+  })
+}
+
+test "the record from a corrected clock is named, so that it can be taken out" with scenarios {
+  with_tool(() => {
+    write_cola_tables(1, "M1,2026-12-21,09:00\nM1,2026-12-28,09:00")
+    write_file("a", read_after("271207*0900", "261214*0900", "80"))
+    write_file("b", read_after("261214*0900", "261221*0900", "90"))
+    write_file("c", read_after("261221*0900", "261228*0900", "100"))
+    write_file("d", read_after("261228*0900", "270105*0900", "109"))
+    (filled, last_read) = ("2026-12-28 09:00:00", "2027-01-05 09:00:00")
+    expect refill("a b c d") == CommandResult {
+      exit_code: 1,
+      stdout: "{unknown_list("M1", filled, last_read, set_back)}\n{one_problem}",
+      stderr: set_back_message("a:2"),
+    }
+
+    expect refill("b c d") == CommandResult { stdout: exact_list("M1", filled, last_read, 9) }
+
+    // M1 isn't on the route, and M2's fill is later than the read that its record names.
+    write_cola_tables(2, "M1,2026-12-28,09:00\nM2,2026-12-28,09:00")
+    write_file("e", dex("ID1*M2\nPA1*10\nPA2*80\nEA3**261214*0900**261220*0900") + nine_sold("M2"))
+    expect refill("--machine M2 a b c d e")
+      == CommandResult { stdout: exact_list("M2", filled, last_read, 9) }
+  })
+}
+
 test "files that can't be used are reported, and the rest still count" with scenarios {
   with_tool(() => {
     write_file("odd", dex("ID1*M1\nPA1*10\nPA2*many"))
