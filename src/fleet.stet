@@ -438,6 +438,16 @@ fn Fleet.machines_on(
   if route.stops.is_empty() { @machines(slots, last_fills) } else { route.machines() }
 }
 
+// It's dated earlier than the read that it names as its previous, and that read is from its
+// machine's latest fill on.
+pub spec fn Fleet.is_set_back(self, audit: Audit, last_fills: Map<Text, Fill>) -> Bool {
+  audit.previous_read_at is some(named_at)
+    and audit.read_at < named_at
+    and @histories.get(audit.machine) is some(history)
+    and history.visit(last_fills.get(audit.machine)) is some(visit)
+    and named_at >= visit.from
+}
+
 pub fn Fleet.refill_lists(
   self,
   slots: Map<Text, Map<Text, Slot>>,
@@ -487,6 +497,15 @@ pub fn Fleet.refill_lists(
   claim every list in result {
     if list.lines.any(line => line.has_number()) {
       every audit in @audits { audit.machine != list.machine or not audit.is_before_2010() }
+    }
+  }
+
+  // Nor for one with a set-back record, whatever that record counts.
+  claim every list in result {
+    if list.lines.any(line => line.has_number()) {
+      every audit in @audits {
+        audit.machine != list.machine or not @is_set_back(audit, last_fills)
+      }
     }
   }
 

@@ -501,6 +501,44 @@ test "the record from a corrected clock is named, so that it can be taken out" w
   })
 }
 
+test "each copy of a set-back record is located and leaves no number, and no other is"
+    with scenarios {
+  // The fill's time, the read nearest to it, and the minutes on each side of "from the fill on".
+  (of_day, read_at, just_before, from) = each(
+    ("", "261228*0900", "261227*2359", "261228*0000"),
+    ("09:00", "261228*0905", "261228*0854", "261228*0855"),
+    ("09:00", "261221*0900", "261228*0844", "261228*0845"),
+  )
+  named = each(just_before, from, "261230*0900", "271207*0900")
+  at = each("090105*0900", "260105*0900", "261228*0830", "261230*0900")
+  counts = each("", "PA1*10\nPA2*100\n", "PA1*10\nPA2*100\nPA1*11\nPA2*50\n")
+
+  with_tool(() => {
+    write_file("fills", "machine,date,time\nM1,2026-12-28,{of_day}")
+    lifetimes = [("10", 100), ("11", 50)]
+    write_reads("old", ["261214*0900", read_at].map(when => counts_read("M1", when, lifetimes)))
+    for file in ["x", "y"] { write_file(file, dex("ID1*M1\n{counts}EA3**{at}**{named}")) }
+    outcome = refill("x old 3 y")
+
+    is_set_back = at < named and named >= from
+    is_unset = at < "100101"
+    if not is_set_back and not is_unset {
+      expect outcome.exit_code == 0 and outcome.stderr == "" and outcome.stdout.ends_with(" 12\n")
+      return
+    }
+
+    note = if is_set_back { set_back } else { never_set }
+    expect outcome.stdout.count("unknown  unknown  {note}\n") == 2
+    expect outcome.exit_code == 1 and outcome.stdout.contains("had 2 problems")
+    expect outcome.stderr
+      == if is_unset {
+        never_set_message("x:2") + never_set_message("y:2")
+      } else {
+        set_back_message("x:2") + set_back_message("y:2")
+      }
+  })
+}
+
 test "files that can't be used are reported, and the rest still count" with scenarios {
   with_tool(() => {
     write_file("odd", dex("ID1*M1\nPA1*10\nPA2*many"))
