@@ -1,9 +1,7 @@
 # Notes
 
 ## Open questions
-- **Should `--machine` hide a record that fails its checksum, if it seems to be another machine's?**
-  For now it's still reported and counted, as rule 4 says. The damage may be in the serial number, so
-  the record could be from a machine on the route. The same goes for a record with no checksum.
+None.
 
 ## Rules that must always hold
 1. The count since the last read is never taken for the lifetime count, or the other way around.
@@ -25,6 +23,8 @@
 13. A machine's list is the same whether I name it or list the whole fleet.
 14. Each machine that I name is listed, and counted in the truck, exactly once, and no other is.
 15. A lost read at the fill that any record names loses no sales, whichever counts that record lacks.
+16. A machine with a set-back record has no number in Sold or Refill, and if it's listed, I'm told
+    where that record is.
 
 ## Other rules
 - Serial numbers and selections are compared as they're written, apart from spaces around them, so
@@ -45,11 +45,12 @@
   a read that's later than the machine's first at the fill. Nor is it worked back past a later
   record that lacks the count, as it could be if the machine doesn't update its previous read's time.
 - A missing read that's later than the one measured from doesn't turn an exact number into "up to".
-- If a read is dated before the fill but names one from the fill on as its previous, the clock was
-  set back. The refill is then unknown until the next fill, or until that record is taken out. It's
-  also unknown if a read names one from the fill on that has a later date and a higher count.
-- If any other read from before the fill, but from 2010 on, has a higher count than the latest, the
-  refill stands, with a note to check the machine's clock.
+- A named read is "from the fill on" if it's no earlier than the fill's day. For a fill with a time, it
+  may be as far before it as the read at the fill is from it, or 15 minutes if no such read is here.
+- `the clock was set back` gives way to a missing latest count, no read since the fill, a count that
+  went backward and reads that disagree. It comes before the other reasons.
+- If a read from before the fill has a higher count than the latest, but is from 2010 on and isn't set
+  back, the refill stands, with a note to check the machine's clock.
 - Each copy of a record from before 2010 is reported, and counts as a problem.
 - A record with no checksum is left out and reported, and so are lines outside any record, and a
   record whose checksum is good but whose serial number, time or counts can't be read.

@@ -1,4 +1,6 @@
 # Reviews
+The four bugs below have been fixed, and so has the planned fill. The owner has settled the other
+questions as the program behaves.
 
 ## 2027-01-06, at 96d40c6
 Three bugs, each of which takes a clock that was set back. Two give too small a refill with no

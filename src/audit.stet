@@ -34,6 +34,12 @@ pub fn Audit.is_clock_unset(self) -> Bool {
   @read_at < earliest_real_time
 }
 
+// The time of the read that this one names as its previous, if that's later than its own.
+pub fn Audit.set_back_from(self) -> Moment? {
+  named_at = try @previous_read_at
+  if named_at > @read_at { named_at } else { none }
+}
+
 pub table Problem | message: Str {
   no_machine      | "it has no machine serial number (ID101)"
   two_machines    | "it names two machines"

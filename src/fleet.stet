@@ -62,6 +62,7 @@ type History {
   audits: ProofOnly<List<Audit>> = proof_only([]),
   read_times: List<Moment> = [],
   previous_read_times: List<Moment> = [],
+  set_back_from: List<Moment> = [],
   has_unset_clock: Bool = false,
   readings: Map<Text, List<Reading>> = Map(),
   last_read_at: Moment? = none,
@@ -86,6 +87,14 @@ type History {
   }
   claim every audit in @audits {
     if audit.previous_read_at is some(at) { @previous_read_times.has(at) }
+  }
+
+  // It also has those that are later than the read that names them.
+  claim every at in @set_back_from {
+    any audit in @audits { audit.set_back_from() == at }
+  }
+  claim every audit in @audits {
+    if audit.set_back_from() is some(at) { @set_back_from.has(at) }
   }
 
   // One read from before 2010 is enough, wherever it comes among the others.
@@ -141,6 +150,7 @@ fn History.add(edit self, audit: Audit) {
   @audits = proof_only(@audits + [audit])
   @read_times.push(audit.read_at)
   if audit.previous_read_at is some(at) { @previous_read_times.push(at) }
+  if audit.set_back_from() is some(at) { @set_back_from.push(at) }
   if audit.is_clock_unset() { @has_unset_clock = true }
   for done, counts in audit.counts {
     invariant every selection, own in @readings {
@@ -175,7 +185,16 @@ fn History.add(edit self, audit: Audit) {
   @selections.extend(audit.selections)
 }
 
-fn History.visit(self, fill: Fill?) -> Visit? { fill?.visit(@read_times, @previous_read_times) }
+fn History.visit(self, fill: Fill?) -> Visit? {
+  claim if result is some(found) {
+    found.has_set_back_record == any audit in @audits {
+      audit.previous_read_at is some(at) and audit.read_at < at and at >= found.from
+    }
+  }
+
+  visit = (try fill).visit(@read_times, @previous_read_times)
+  Visit { ..visit, has_set_back_record: @set_back_from.any(at => at >= visit.from) }
+}
 
 // The sales come from the selection's own readings, and are unknown if the latest read lacks it.
 spec fn History.has_sold(self, sold: Amount, selection: Str, visit: Visit?) -> Bool {
@@ -446,6 +465,20 @@ pub spec fn Fleet.is_set_back(self, audit: Audit, last_fills: Map<Text, Fill>) -
     and @histories.get(audit.machine) is some(history)
     and history.visit(last_fills.get(audit.machine)) is some(visit)
     and named_at >= visit.from
+}
+
+// When the latest fill began, for each machine that has been both read and filled.
+pub fn Fleet.fill_starts(self, last_fills: Map<Text, Fill>) -> Map<Text, Moment> {
+  claim every machine: Text {
+    result.get(machine) == @histories.get(machine)?.visit(last_fills.get(machine))?.from
+  }
+
+  var starts = Map<Text, Moment>()
+  for machine, history in @histories {
+    if history.visit(last_fills.get(machine)) is some(visit) { starts[machine] = visit.from }
+  }
+
+  starts
 }
 
 pub fn Fleet.refill_lists(

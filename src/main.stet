@@ -4,9 +4,9 @@
 import cli
 import io
 import printf
-import ./audit
+import ./audit { Audit }
 import ./capacities
-import ./fills
+import ./fills { Fill }
 import ./fleet { Fleet }
 import ./next_visit { NextVisit }
 import ./records { Piece }
@@ -22,6 +22,9 @@ const bad_input: u8 = 2
 const output_lost: u8 = 3
 
 const clock_never_set = "the clock was never set: the read is dated before 2010"
+
+const clock_set_back =
+  "the clock was set back: the read is dated before the one that it names as its previous"
 
 // Prints refill lists from EVA-DTS audit files.
 data Options {
@@ -50,6 +53,18 @@ fn located(file_name: Str, line: Int, message: Str) -> Text { "{file_name}:{line
 
 fn left_out(problem: audit.Problem) -> Text { "left out the record: {problem.message}" }
 
+// A record that's dated earlier than the read that it names. Whether that matters depends on which
+// read is at the fill, so it waits until all the files are in.
+data Misdated { file_name: Text, line: Int, read: Audit }
+
+// A read from before 2010 is only reported as that, and another machine's isn't reported at all.
+spec fn may_be_set_back(read: Audit, route: Route) -> Bool {
+  read.previous_read_at is some(named_at)
+    and read.read_at < named_at
+    and not read.is_before_2010()
+    and (route.stops.is_empty() or route.stops.has(read.machine))
+}
+
 // A record with a good checksum that would be reported, if its machine were on the route.
 spec fn is_problem_elsewhere(piece: Piece, route: Route) -> Bool {
   :verified(record) = piece else return false
@@ -62,8 +77,15 @@ spec fn is_problem_elsewhere(piece: Piece, route: Route) -> Bool {
 }
 
 // Adds the good records. Returns a problem, with its location, for each of the other pieces and
-// each read whose clock was never set, unless it's from a machine that the route skips.
-fn add_pieces(edit machines: Fleet, file_name: Str, pieces: [Piece], route: Route) -> List<Text> {
+// each read whose clock was never set, unless it's from a machine that the route skips. The route's
+// other misdated records go in `misdated`.
+fn add_pieces(
+  edit machines: Fleet,
+  edit misdated: List<Misdated>,
+  file_name: Str,
+  pieces: [Piece],
+  route: Route,
+) -> List<Text> {
   // Only a verified record adds a read, and every one that can be read does.
   claim every read in machines.audits {
     (old machines.audits).has(read) or any piece in pieces {
@@ -108,6 +130,16 @@ fn add_pieces(edit machines: Fleet, file_name: Str, pieces: [Piece], route: Rout
     }
   }
 
+  // A record that may be set back is kept, with its location.
+  claim (old misdated).is_prefix_of(misdated)
+  claim every piece in pieces {
+    if piece is :verified(record)
+        and audit.parse(record) returns read
+        and may_be_set_back(read, route) {
+      misdated.has(Misdated { file_name, line: record.line, read })
+    }
+  }
+
   var problems = List<Text>()
   for done, piece in pieces {
     invariant every i in 0..done {
@@ -116,6 +148,14 @@ fn add_pieces(edit machines: Fleet, file_name: Str, pieces: [Piece], route: Rout
           and read.is_before_2010()
           and (route.stops.is_empty() or route.stops.has(read.machine)) {
         problems.has(located(file_name, record.line, clock_never_set))
+      }
+    }
+
+    invariant every i in 0..done {
+      if pieces[i] is :verified(record)
+          and audit.parse(record) returns read
+          and may_be_set_back(read, route) {
+        misdated.has(Misdated { file_name, line: record.line, read })
       }
     }
 
@@ -130,8 +170,11 @@ fn add_pieces(edit machines: Fleet, file_name: Str, pieces: [Piece], route: Rout
         }
 
         machines.add(read)
-        if read.is_clock_unset() and not route.skips(read.machine) {
+        if route.skips(read.machine) { continue }
+        if read.is_clock_unset() {
           problems.push(located(file_name, record.line, clock_never_set))
+        } else if read.set_back_from() is not none {
+          misdated.push(Misdated { file_name, line: record.line, read })
         }
       }
     }
@@ -140,11 +183,38 @@ fn add_pieces(edit machines: Fleet, file_name: Str, pieces: [Piece], route: Rout
   problems
 }
 
-fn add_audit_file(edit machines: Fleet, file: cli.File, route: Route) -> List<Text> {
+fn add_audit_file(
+  edit machines: Fleet,
+  edit misdated: List<Misdated>,
+  file: cli.File,
+  route: Route,
+) -> List<Text> {
   contents = io.read(file.path()) catch e { return [e.unquoted()] }
   pieces = records.split(contents)
   if pieces.is_empty() { return ["{file.text()}: it holds no records"] }
-  add_pieces(edit machines, file.text(), pieces, route)
+  add_pieces(edit machines, edit misdated, file.text(), pieces, route)
+}
+
+fn set_back_problems(
+  machines: Fleet,
+  last_fills: Map<Text, Fill>,
+  misdated: [Misdated],
+) -> List<Text> {
+  // There's one problem for each set-back record, and none for any other.
+  claim result.size == misdated.count(record => machines.is_set_back(record.read, last_fills))
+  claim every record in misdated {
+    if machines.is_set_back(record.read, last_fills) {
+      result.has(located(record.file_name, record.line, clock_set_back))
+    }
+  }
+
+  fill_starts = machines.fill_starts(last_fills)
+  set_back = misdated.filter(record => {
+    from = fill_starts.get(record.read.machine) else return false
+    record.read.set_back_from() is some(named_at) and named_at >= from
+  })
+
+  set_back.map(record => located(record.file_name, record.line, clock_set_back))
 }
 
 fn complain(message: Str) {
@@ -156,12 +226,17 @@ fn run(options: Options) -> u8 {
   last_fills = read_table(options.fills, text => fills.parse(text))
   route = Route { stops: options.stops.map(stop => stop.serial) }
 
-  var machines = Fleet.new(), problem_count = 0
+  var machines = Fleet.new(), misdated = List<Misdated>(), problem_count = 0
   for file in options.audits {
-    for problem in add_audit_file(edit machines, file, route) {
+    for problem in add_audit_file(edit machines, edit misdated, file, route) {
       complain(problem)
       problem_count += 1
     }
+  }
+
+  for problem in set_back_problems(machines, last_fills, misdated) {
+    complain(problem)
+    problem_count += 1
   }
 
   lists = machines.refill_lists(slots, last_fills, options.visit?.at, route)

@@ -212,7 +212,7 @@ test "a read that names a later one as its previous isn't taken for an old one" 
       for files in ["1 2 3 4", "1 2 4"] {
         outcome = refill(files)
         expect outcome.stdout.ends_with(
-          "unknown  the clock was set back since the fill\nTotal to load: unknown\n"
+          "unknown  the clock was set back\nTotal to load: unknown\n\n{one_problem}"
         )
         expect outcome.exit_code == 1
       }
@@ -498,6 +498,21 @@ test "the record from a corrected clock is named, so that it can be taken out" w
     write_file("e", dex("ID1*M2\nPA1*10\nPA2*80\nEA3**261214*0900**261220*0900") + nine_sold("M2"))
     expect refill("--machine M2 a b c d e")
       == CommandResult { stdout: exact_list("M2", filled, last_read, 9) }
+  })
+}
+
+test "a set-back record leaves a Load if no read is dated since the fill" with scenarios {
+  with_tool(() => {
+    write_cola_tables(1, "M1,2027-01-01,09:00")
+    write_file("a", cola_read("M1", "261221*0900", 90))
+    write_file("b", read_after("270101*0900", "261228*0900", "97"))
+    outcome = refill("--machine M1 --visit 2027-01-05T09:00 a b")
+    expect outcome.stdout.contains("unknown  unknown  about 4  no read since the fill\n")
+    expect outcome.exit_code == 1 and outcome.stderr == set_back_message("b:2")
+
+    // With no fill, or one that's later than the named read, the record isn't set back.
+    write_cola_tables(1, each("", "M1,2027-01-02,"))
+    expect refill("a b").stderr == ""
   })
 }
 

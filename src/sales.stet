@@ -15,15 +15,19 @@ pub data Reading {
 // What all of a machine's records show about its fill. One selection's readings can't show it,
 // since a record may leave that selection out.
 //
-// A read from `from` to `to` counts as having been taken at the fill. The first one was no later
-// than `first_by`, and `next_read_at` is the earliest read after that whose record is here.
-pub data Visit { from: Moment, first_by: Moment, to: Moment, next_read_at: Moment? = none }
-  where from <= first_by <= to
+// A read from `from` to `to` counts as having been taken at the fill.
+pub data Visit {
+  from: Moment,
+  first_by: Moment,  // The first read at the fill was no later than this.
+  to: Moment,
+  next_read_at: Moment? = none,  // This is the earliest read that's here after `first_by`.
+  has_set_back_record: Bool = false,
+} where from <= first_by <= to
 
 pub table Doubt      | message: Str {
   went_backward      | "the lifetime count went backward"
   reads_disagree     | "two reads with the same time disagree"
-  clock_set_back     | "the clock was set back since the fill"
+  clock_set_back     | "the clock was set back"
   clock_never_set    | "a read's clock was never set"
   no_read_since_fill | "no read since the fill"
   last_read_at_fill  | "the last read was at the fill"
@@ -165,17 +169,6 @@ fn doubt_about(readings: [Reading]) -> Doubt? {
   if goes_backward(in_order) { return :went_backward }
   if disagrees(in_order) { return :reads_disagree }
   none
-}
-
-// A read that names one from the fill on came after it. If its own date is before the fill, or is
-// early enough to hide a drop, the reads can't be measured by their dates.
-fn has_misdated_read(visit: Visit, readings: [Reading]) -> Bool {
-  readings.any(reading => {
-    named_at = reading.previous_read_at else return false
-    if named_at < visit.from or named_at <= reading.at { return false }
-    reading.at < visit.from
-      or readings.any(named => named.at == named_at and named.lifetime > reading.lifetime)
-  })
 }
 
 // The readings with the earliest time from the fill on.
@@ -338,24 +331,9 @@ pub fn sold_since(visit: Visit, readings: [Reading]) -> Amount {
     }
   }
 
-  // A read comes after the one that it names, whatever their dates say. So a number hides no drop
-  // between the two, and no sale.
-  claim if result is :exactly(sold) | :at_most(sold) {
-    every named in readings {
-      every next in readings {
-        if named.at >= visit.from and next.previous_read_at == named.at {
-          0 <= Int(next.lifetime) - Int(named.lifetime) <= sold
-        }
-      }
-    }
-  }
-
-  // A read from after the fill is never passed over as an old one, even if the one it names is
-  // lost.
-  claim if result is not :unknown(_) {
-    every next in readings {
-      if next.previous_read_at is some(at) and at >= visit.from { next.at >= visit.from }
-    }
+  // The dates can't put the reads in order if the clock was set back.
+  claim if visit.has_set_back_record {
+    result is :unknown(:no_read_since_fill | :went_backward | :reads_disagree | :clock_set_back)
   }
 
   // Only the first read at the fill makes the number exact.
@@ -408,9 +386,7 @@ pub fn sold_since(visit: Visit, readings: [Reading]) -> Amount {
           matters(a, visit, readings) and a.at == b.at and a.lifetime != b.lifetime
         }
       }
-      :clock_set_back => any reading in readings {
-        reading.previous_read_at is some(at) and at >= visit.from and at > reading.at
-      }
+      :clock_set_back => visit.has_set_back_record
       :no_read_since_fill => every reading in readings { reading.at < visit.from }
       :no_read_by_fill | :first_read_missing => not has_first_read(visit, readings)
         and (doubt == :no_read_by_fill) == (every reading in readings { reading.at > visit.to })
@@ -441,7 +417,7 @@ pub fn sold_since(visit: Visit, readings: [Reading]) -> Amount {
   start = start_time(visit, readings)
   relevant = readings_from(start else visit.from, readings)
   if doubt_about(relevant) is some(doubt) { return :unknown(doubt) }
-  if has_misdated_read(visit, readings) { return :unknown(:clock_set_back) }
+  if visit.has_set_back_record { return :unknown(:clock_set_back) }
   proof worked_back_count_is_the_lowest(visit, readings, start, relevant)
   measure(visit, start, relevant)
 }
@@ -514,7 +490,6 @@ pub proof fn repeats_and_order_are_ignored(visit: Visit, a: [Reading], b: [Readi
   right = readings_from(start else visit.from, b)
   prove same_readings(left, right)
   prove doubt_about(left) == doubt_about(right)
-  prove has_misdated_read(visit, a) == has_misdated_read(visit, b)
 
   // This step keeps the search for the next one short.
   prove every reading in left {
