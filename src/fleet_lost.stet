@@ -40,6 +40,8 @@ pub proof fn a_named_lost_read_loses_no_sales(
   own = history.readings.get(selection) else return
   visit = history.visit(fill) else return
   if any reading in own { not history.is_true_to(lost, reading) } { return }
+
+  // A record names the lost read, so no later one is taken for the first at the fill.
   prove visit.first_by <= lost.at
 
   // So whichever count the number is measured from, it's no higher than the lost one.

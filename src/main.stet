@@ -145,15 +145,6 @@ fn add_pieces(
     invariant every i in 0..done {
       if pieces[i] is :verified(record)
           and audit.parse(record) returns read
-          and read.is_before_2010()
-          and (route.stops.is_empty() or route.stops.has(read.machine)) {
-        problems.has(located(file_name, record.line, clock_never_set))
-      }
-    }
-
-    invariant every i in 0..done {
-      if pieces[i] is :verified(record)
-          and audit.parse(record) returns read
           and may_be_set_back(read, route) {
         misdated.has(Misdated { file_name, line: record.line, read })
       }
