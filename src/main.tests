@@ -2,21 +2,16 @@
 import time
 import server/scenarios { CommandResult, run_command, start_command, write_file }
 import ./machines { Machine, Step, Wait, sum_of_loads }
-import ./samples { dex }
-
-// A read of M1 at 09:00 on a day in January, with the counters of selections 10 and 11.
-fn read_on(day: Int, cola: Str, chips: Str) -> Text {
-  dex("ID1*M1***Lobby\nPA1*10\nPA2*{cola}\nPA1*11\nPA2*{chips}\nEA3*1*27010{day}*0900")
-}
+import ./samples { dex, record }
 
 // M1 was filled on the 1st, and the files 1, 2 and 3 are its reads on those days.
 fn with_tool(scene: fn()) {
   scenarios.run(main, autostart: false, () => {
     write_file("slots", "machine,selection,capacity,product\nM1,10,20,Cola\nM1,11,8,Chips\n")
     write_file("fills", "machine,date\nM1,2027-01-01\n")
-    write_file("1", read_on(1, "100**30", "50**6"))
-    write_file("2", read_on(2, "104**4", "51**1"))
-    write_file("3", read_on(3, "109**5", "53**2"))
+    write_file("1", record("M1", "270101*0900", "10=100**30 11=50**6", location: "Lobby"))
+    write_file("2", record("M1", "270102*0900", "10=104**4 11=51**1", location: "Lobby"))
+    write_file("3", record("M1", "270103*0900", "10=109**5 11=53**2", location: "Lobby"))
     scene()
   })
 }
@@ -45,10 +40,9 @@ test "missing, repeated and shuffled collections give the same list" with scenar
 
 test "a record that fails its checksum adds nothing, and is located" with scenarios {
   with_tool(() => {
-    write_file(
-      "both",
-      read_on(3, "109**5", "53**2") + read_on(4, "110", "54").replace("*54", "*59"),
-    )
+    third = record("M1", "270103*0900", "10=109**5 11=53**2", location: "Lobby")
+    fourth = record("M1", "270104*0900", "10=110 11=54", location: "Lobby")
+    write_reads("both", [third, fourth.replace("*54", "*59")])
     outcome = refill("1 both")
     expect outcome.exit_code == 1
     expect outcome.stderr.starts_with(
@@ -61,7 +55,7 @@ test "a record that fails its checksum adds nothing, and is located" with scenar
 
 test "a count that goes backward makes only that selection unknown" with scenarios {
   with_tool(() => {
-    write_file("4", read_on(4, "2**2", "60**7"))
+    write_file("4", record("M1", "270104*0900", "10=2**2 11=60**7", location: "Lobby"))
     expect refill("1 3 4") == CommandResult {
       exit_code: 1,
       stdout: """
@@ -89,7 +83,7 @@ test "the list says when a number is only a limit, or can't be given" with scena
 
 test "a higher count from a clock that was reset to 2010 or later gets a warning" with scenarios {
   with_tool(() => {
-    write_file("reset", dex("ID1*M1\nID5*100101*0005\nPA1*10\nPA2*115\nPA1*11\nPA2*53"))
+    write_file("reset", record("M1", "100101*0005", "10=115 11=53", dated_by: :id5))
     warning = "an older read has a higher count: is the clock right?"
     expect refill("1 3 reset")
       == CommandResult { stdout: usual_list.replace("9\n", "9  {warning}\n") }
@@ -98,18 +92,10 @@ test "a higher count from a clock that was reset to 2010 or later gets a warning
 
 test "one file is enough if it names the read at the fill" with scenarios {
   with_tool(() => {
-    write_file(
-      "only",
-      dex("ID1*M1\nPA1*10\nPA2*104**4\nPA1*11\nPA2*51**1\nEA3*2*270102*0900**270101*0900"),
-    )
+    write_file("only", record("M1", "270102*0900", "10=104**4 11=51**1", after: "270101*0900"))
     outcome = refill("only only")
     expect outcome.exit_code == 0 and outcome.stdout.ends_with("Total to load: up to 5\n")
   })
-}
-
-// A read of selection 10 that names the one before it. Times are written as 270101*0900.
-fn read_after(previous: Str, at: Str, counters: Str) -> Text {
-  dex("ID1*M1\nPA1*10\nPA2*{counters}\nEA3**{at}**{previous}")
 }
 
 const up_to_nine = "up to 9  up to 9  the count at the fill is uncertain\nTotal to load: up to 9\n"
@@ -117,9 +103,9 @@ const up_to_nine = "up to 9  up to 9  the count at the fill is uncertain\nTotal 
 test "losing the first of two reads on the day of a fill loses no sales" with scenarios {
   with_tool(() => {
     write_file("slots", "machine,selection,capacity\nM1,10,20\n")
-    write_file("1", read_after("261228*0900", "270101*0900", "100**7"))
-    write_file("2", read_after("270101*0900", "270101*2300", "106**6"))
-    write_file("3", read_after("270101*2300", "270105*0900", "109**3"))
+    write_file("1", record("M1", "270101*0900", "10=100**7", after: "261228*0900"))
+    write_file("2", record("M1", "270101*2300", "10=106**6", after: "270101*0900"))
+    write_file("3", record("M1", "270105*0900", "10=109**3", after: "270101*2300"))
     for files in ["1 2 3", "2 3"] { expect refill(files).stdout.ends_with(up_to_nine) }
   })
 }
@@ -127,19 +113,19 @@ test "losing the first of two reads on the day of a fill loses no sales" with sc
 test "a count that the first read on the day of a fill lacks loses no sales" with scenarios {
   with_tool(() => {
     write_file("slots", "machine,selection,capacity\nM1,10,20\n")
-    write_file("0", read_after("*", "261228*0900", "93**5"))
-    write_file("1", dex("ID1*M1\nID5*270101*0900"))
-    write_file("2", read_after("*", "270101*2300", "106**6"))
-    write_file("3", read_after("*", "270105*0900", "109**3"))
+    write_file("0", record("M1", "261228*0900", "10=93**5"))
+    write_file("1", record("M1", "270101*0900", "", dated_by: :id5))
+    write_file("2", record("M1", "270101*2300", "10=106**6"))
+    write_file("3", record("M1", "270105*0900", "10=109**3"))
     expect refill("0 1 2 3").stdout.ends_with("Total to load: up to 16\n")
     expect refill("1 2 3").stdout.ends_with("Total to load: unknown\n")
 
     // The day's second read doesn't stand in for the first when it's worked back, either.
-    write_file("3", read_after("270101*2300", "270105*0900", "109**3"))
+    write_file("3", record("M1", "270105*0900", "10=109**3", after: "270101*2300"))
     expect refill("0 1 3").stdout.ends_with("Total to load: up to 16\n")
 
     // The first read's own count can still be worked back.
-    write_file("2", read_after("270101*0900", "270101*2300", "106**6"))
+    write_file("2", record("M1", "270101*2300", "10=106**6", after: "270101*0900"))
     expect refill("1 2 3").stdout.ends_with(up_to_nine)
   })
 }
@@ -148,9 +134,9 @@ test "losing the read nearest to a fill with a time loses no sales" with scenari
   with_tool(() => {
     write_file("slots", "machine,selection,capacity\nM1,10,20\n")
     write_file("fills", "machine,date,time\nM1,2027-01-01,09:00\n")
-    write_file("1", read_after("261228*0900", "270101*0900", "100**7"))
-    write_file("2", read_after("270101*0900", "270101*0914", "102**2"))
-    write_file("3", read_after("270101*0914", "270105*0900", "109**7"))
+    write_file("1", record("M1", "270101*0900", "10=100**7", after: "261228*0900"))
+    write_file("2", record("M1", "270101*0914", "10=102**2", after: "270101*0900"))
+    write_file("3", record("M1", "270105*0900", "10=109**7", after: "270101*0914"))
     expect refill("1 2 3").stdout.ends_with("Total to load: 9\n")
     expect refill("2 3").stdout.ends_with(up_to_nine)
 
@@ -165,10 +151,9 @@ const up_to_nineteen = "up to 19  up to 19  the count at the fill is uncertain"
 test "a lost read loses no sales of a selection that the record naming it lacks" with scenarios {
   with_tool(() => {
     write_tables(["M1,10,20,Cola", "M1,11,20,Water"], ["M1,2026-12-28,"])
-    write_file("a", counts_read("M1", "261221*0900", [("10", 90), ("11", 90)]))
-    write_file("b", dex("ID1*M1\nPA1*10\nPA1*11\nPA2*106**6\nEA3**261228*1500**261228*0900"))
-    both = "PA1*10\nPA2*109**3\nPA1*11\nPA2*109**3"
-    write_file("c", dex("ID1*M1\n{both}\nEA3**270105*0900**261228*1500"))
+    write_file("a", record("M1", "261221*0900", "10=90 11=90"))
+    write_file("b", record("M1", "261228*1500", "10 11=106**6", after: "261228*0900"))
+    write_file("c", record("M1", "270105*0900", "10=109**3 11=109**3", after: "261228*1500"))
     expect refill("a b c") == CommandResult {
       stdout: """
         Machine M1
@@ -190,9 +175,9 @@ test "a lost read loses no sales if the record naming it has no selections" with
   named = each("261228*0914", "261228*0900")
   with_tool(() => {
     write_cola_tables(1, "M1,2026-12-28,09:00")
-    write_file("a", cola_read("M1", "261221*0900", 90))
-    write_file("b", dex("ID1*M1\nEA3**261228*0914**261228*0900"))
-    write_file("c", read_after(named, "270105*0900", "109**3"))
+    write_file("a", record("M1", "261221*0900", "10=90"))
+    write_file("b", record("M1", "261228*0914", "", after: "261228*0900"))
+    write_file("c", record("M1", "270105*0900", "10=109**3", after: named))
     outcome = refill("a b c")
     expect outcome.stdout.ends_with("{up_to_nineteen}\nTotal to load: up to 19\n")
     expect outcome.exit_code == 0
@@ -202,13 +187,13 @@ test "a lost read loses no sales if the record naming it has no selections" with
 test "a read that names a later one as its previous isn't taken for an old one" with scenarios {
   with_tool(() => {
     write_file("slots", "machine,selection,capacity\nM1,10,20\n")
-    write_file("1", read_after("261228*0900", "270101*0900", "100**7"))
-    write_file("2", read_after("270101*0900", "270103*0900", "104**4"))
-    write_file("3", read_after("270103*0900", "270105*0900", "109**5"))
+    write_file("1", record("M1", "270101*0900", "10=100**7", after: "261228*0900"))
+    write_file("2", record("M1", "270103*0900", "10=104**4", after: "270101*0900"))
+    write_file("3", record("M1", "270105*0900", "10=109**5", after: "270103*0900"))
 
     // The clock was set to the wrong year. The count has either gone backward or gone on.
-    for counters in ["2**2", "115**6"] {
-      write_file("4", read_after("270105*0900", "260108*0900", counters))
+    for counts in ["10=2**2", "10=115**6"] {
+      write_file("4", record("M1", "260108*0900", counts, after: "270105*0900"))
       for files in ["1 2 3 4", "1 2 4"] {
         outcome = refill(files)
         expect outcome.stdout.ends_with(
@@ -224,7 +209,7 @@ test "a refill with nothing to go on needs attention, and is never zero" with sc
   with_tool(() => {
     write_file("slots", "machine,selection,capacity\nM1,10,20\n")
     write_file("fills", "machine,date\nM1,2027-01-01\nM2,2027-01-01\n")
-    write_file("second", read_after("270101*0900", "270101*2300", "106"))
+    write_file("second", record("M1", "270101*2300", "10=106", after: "270101*0900"))
     expect refill("second") == CommandResult {
       exit_code: 1,
       stdout: """
@@ -242,7 +227,7 @@ test "a refill with nothing to go on needs attention, and is never zero" with sc
     }
 
     // M2 alone is enough for the exit code.
-    write_file("first", read_after("*", "270101*0900", "100"))
+    write_file("first", record("M1", "270101*0900", "10=100"))
     outcome = refill("first second")
     expect outcome.exit_code == 1 and outcome.stdout.contains("Total to load: up to 6\n")
   })
@@ -254,11 +239,6 @@ fn write_cola_tables(machine_count: Int, fill_rows: Str) {
   for number in 1..=machine_count { slots.add("M{number},10,20,Cola\n") }
   write_file("slots", slots)
   write_file("fills", "machine,date,time\n{fill_rows}")
-}
-
-// A read of selection 10 that takes nine lines, and names no previous read.
-fn cola_read(machine: Str, at: Str, lifetime: Int) -> Text {
-  dex("ID1*{machine}\nPA1*10*150\nPA2*{lifetime}**\nEA3*1*{at}")
 }
 
 // The list of a machine whose one selection is unknown. The times are as the heading gives them.
@@ -290,7 +270,7 @@ const one_problem = "The audit files had 1 problem, so some sales may be missing
 test "a machine whose only read is at its fill isn't told to load 0" with scenarios {
   with_tool(() => {
     write_cola_tables(1, "M1,2027-01-01,09:05")
-    write_file("a", cola_read("M1", "270101*0900", 100))
+    write_file("a", record("M1", "270101*0900", "10=100"))
     expect refill("a") == CommandResult {
       exit_code: 1,
       stdout: unknown_list("M1", "2027-01-01 09:05:00", "2027-01-01 09:00:00", at_the_fill),
@@ -301,8 +281,8 @@ test "a machine whose only read is at its fill isn't told to load 0" with scenar
 test "a number takes a read more than 15 minutes after the fill" with scenarios {
   with_tool(() => {
     write_cola_tables(2, "M1,2027-01-01,09:05\nM2,2027-01-01,09:05")
-    write_file("a", cola_read("M1", "270101*0900", 100) + cola_read("M1", "270101*0920", 101))
-    write_file("b", cola_read("M2", "270101*0900", 100) + cola_read("M2", "270101*0921", 101))
+    write_reads("a", [record("M1", "270101*0900", "10=100"), record("M1", "270101*0920", "10=101")])
+    write_reads("b", [record("M2", "270101*0900", "10=100"), record("M2", "270101*0921", "10=101")])
     first = unknown_list("M1", "2027-01-01 09:05:00", "2027-01-01 09:20:00", at_the_fill)
     second = exact_list("M2", "2027-01-01 09:05:00", "2027-01-01 09:21:00", 1)
     expect refill("a b") == CommandResult { exit_code: 1, stdout: "{first}\n{second}" }
@@ -312,10 +292,12 @@ test "a number takes a read more than 15 minutes after the fill" with scenarios 
 test "with no time, the 15 minutes run from the day's first read, here or named" with scenarios {
   with_tool(() => {
     write_cola_tables(3, "M1,2027-01-01,\nM2,2027-01-01,\nM3,2027-01-01,")
-    evening = "PA1*10*150\nPA2*106**6\nEA3*1*270101*2300**270101*0900"
-    write_file("a", cola_read("M1", "270101*0900", 100) + cola_read("M1", "270101*0910", 100))
-    write_file("b", cola_read("M2", "270101*0900", 100) + dex("ID1*M2\n{evening}"))
-    write_file("c", dex("ID1*M3\n{evening}"))
+    write_reads("a", [record("M1", "270101*0900", "10=100"), record("M1", "270101*0910", "10=100")])
+    write_reads("b", [
+      record("M2", "270101*0900", "10=100"),
+      record("M2", "270101*2300", "10=106**6", after: "270101*0900"),
+    ])
+    write_file("c", record("M3", "270101*2300", "10=106**6", after: "270101*0900"))
     first = unknown_list("M1", "2027-01-01", "2027-01-01 09:10:00", at_the_fill)
     up_to_six = """
       Filled 2027-01-01, last read 2027-01-01 23:00:00
@@ -334,9 +316,9 @@ test "with no time, the 15 minutes run from the day's first read, here or named"
 test "a damaged later read gives no number, and a good one with no sales gives 0" with scenarios {
   with_tool(() => {
     write_cola_tables(2, "M1,2027-01-01,09:05\nM2,2027-01-01,10:05")
-    write_file("1", cola_read("M1", "270101*0900", 100) + cola_read("M2", "270101*1000", 50))
-    damaged = cola_read("M1", "270105*0900", 108).replace("*108*", "*109*")
-    write_file("5", damaged + cola_read("M2", "270105*1000", 50))
+    write_reads("1", [record("M1", "270101*0900", "10=100"), record("M2", "270101*1000", "10=50")])
+    damaged = record("M1", "270105*0900", "10=108").replace("*108", "*109")
+    write_reads("5", [damaged, record("M2", "270105*1000", "10=50")])
     first = unknown_list("M1", "2027-01-01 09:05:00", "2027-01-01 09:00:00", at_the_fill)
     second = exact_list("M2", "2027-01-01 10:05:00", "2027-01-05 10:00:00", 0)
     outcome = refill("1 5")
@@ -348,8 +330,8 @@ test "a damaged later read gives no number, and a good one with no sales gives 0
 test "when the last read was at the fill, sales that were unknown keep their note" with scenarios {
   with_tool(() => {
     write_file("fills", "machine,date,time\nM1,2027-01-01,09:05\n")
-    write_file("a", dex("ID1*M1\nPA1*10\nPA2*100\nPA1*11\nPA2*40\nPA1*12\nPA2*7\nID5*270101*0900"))
-    write_file("b", dex("ID1*M1\nPA1*10\nPA2*100\nPA1*11\nPA2*0\nPA1*12\nPA2*7\nID5*270101*0910"))
+    write_file("a", record("M1", "270101*0900", "10=100 11=40 12=7", dated_by: :id5))
+    write_file("b", record("M1", "270101*0910", "10=100 11=0 12=7", dated_by: :id5))
     expect refill("a b") == CommandResult {
       exit_code: 1,
       stdout: """
@@ -375,9 +357,9 @@ fn never_set_message(location: Str) -> Text {
 test "a new control board's read doesn't pass for an old one" with scenarios {
   with_tool(() => {
     write_cola_tables(2, "M1,2027-01-01,09:05\nM2,2027-01-01,10:05")
-    write_file("a", cola_read("M1", "270101*0900", 100) + cola_read("M1", "270103*0900", 109))
-    write_file("new-board", cola_read("M1", "000102*0900", 2))
-    write_file("b", cola_read("M2", "270101*1000", 50) + cola_read("M2", "270103*1000", 54))
+    write_reads("a", [record("M1", "270101*0900", "10=100"), record("M1", "270103*0900", "10=109")])
+    write_file("new-board", record("M1", "000102*0900", "10=2"))
+    write_reads("b", [record("M2", "270101*1000", "10=50"), record("M2", "270103*1000", "10=54")])
     first = unknown_list("M1", "2027-01-01 09:05:00", "2027-01-03 09:00:00", never_set)
     second = exact_list("M2", "2027-01-01 10:05:00", "2027-01-03 10:00:00", 4)
     expect refill("a new-board b") == CommandResult {
@@ -391,9 +373,9 @@ test "a new control board's read doesn't pass for an old one" with scenarios {
 test "a clock was never set if it's before 2010, which outranks a read at the fill" with scenarios {
   with_tool(() => {
     write_cola_tables(2, "M1,2027-01-01,09:05\nM2,2027-01-01,09:05")
-    write_file("a", cola_read("M1", "270101*0900", 100) + cola_read("M1", "091231*2359", 2))
-    write_file("b", cola_read("M2", "100101*0000", 2) + cola_read("M2", "270101*0900", 100))
-    write_file("c", cola_read("M2", "270103*0900", 109))
+    write_reads("a", [record("M1", "270101*0900", "10=100"), record("M1", "091231*2359", "10=2")])
+    write_reads("b", [record("M2", "100101*0000", "10=2"), record("M2", "270101*0900", "10=100")])
+    write_file("c", record("M2", "270103*0900", "10=109"))
     first = unknown_list("M1", "2027-01-01 09:05:00", "2027-01-01 09:00:00", never_set)
     second = exact_list("M2", "2027-01-01 09:05:00", "2027-01-03 09:00:00", 9)
     expect refill("a b c") == CommandResult {
@@ -406,8 +388,8 @@ test "a clock was never set if it's before 2010, which outranks a read at the fi
 
 test "a read from before 2010 needs no counts, and leaves other notes alone" with scenarios {
   with_tool(() => {
-    write_file("4", read_on(4, "2**2", "60**7"))
-    write_file("blank", dex("ID1*M1\nID5*19700101*0000"))
+    write_file("4", record("M1", "270104*0900", "10=2**2 11=60**7", location: "Lobby"))
+    write_file("blank", record("M1", "19700101*0000", "", dated_by: :id5))
     outcome = refill("blank 1 4")
     expect outcome.stderr == never_set_message("blank:2")
     expect outcome.stdout.contains("20  unknown  unknown  the lifetime count went backward\n")
@@ -417,19 +399,19 @@ test "a read from before 2010 needs no counts, and leaves other notes alone" wit
 
 test "a read from before 2010 is still a read, unless its record can't be used" with scenarios {
   with_tool(() => {
-    write_file("new-board", dex("ID1*M1\nID5*000102*0900\nPA1*10\nPA2*2"))
+    write_file("new-board", record("M1", "000102*0900", "10=2", dated_by: :id5))
     stdout = refill("new-board").stdout
     expect stdout.contains("last read 2000-01-02 09:00:00\n")
     expect stdout.contains("20  unknown  unknown  no read since the fill\n")
 
-    write_file("odd", dex("ID1*M1\nID5*000102*0900\nPA1*10\nPA2*many"))
+    write_file("odd", record("M1", "000102*0900", "10=many", dated_by: :id5))
     expect refill("1 3 odd").stdout == "{usual_list}\n{one_problem}"
   })
 }
 
 test "a read that only names one from before 2010 is used as any other" with scenarios {
   with_tool(() => {
-    write_file("1", dex("ID1*M1\nPA1*10\nPA2*100\nPA1*11\nPA2*50\nEA3**270101*0900**000102*0900"))
+    write_file("1", record("M1", "270101*0900", "10=100 11=50", after: "000102*0900"))
     expect refill("1 3") == CommandResult { stdout: usual_list }
   })
 }
@@ -443,9 +425,9 @@ fn set_back_message(location: Str) -> Text {
 test "a set-back read doesn't pass for the lost one at the fill" with scenarios {
   with_tool(() => {
     write_cola_tables(1, "M1,2026-12-28,")
-    write_file("a", cola_read("M1", "261221*0900", 90))
-    write_file("b", read_after("261228*0900", "261228*0830", "109**9"))
-    write_file("c", read_after("261228*0830", "261230*0830", "112**3"))
+    write_file("a", record("M1", "261221*0900", "10=90"))
+    write_file("b", record("M1", "261228*0830", "10=109**9", after: "261228*0900"))
+    write_file("c", record("M1", "261230*0830", "10=112**3", after: "261228*0830"))
     expect refill("a b c") == CommandResult {
       exit_code: 1,
       stdout: "{unknown_list("M1", "2026-12-28", "2026-12-30 08:30:00", set_back)}\n{one_problem}",
@@ -457,9 +439,9 @@ test "a set-back read doesn't pass for the lost one at the fill" with scenarios 
 test "a set-back clock is noticed for a selection that its record lacks" with scenarios {
   with_tool(() => {
     write_tables(["M1,10,20,Cola", "M1,11,20,Water"], ["M1,2026-12-28,09:00"])
-    write_file("a", counts_read("M1", "261228*0900", [("10", 100), ("11", 50)]))
-    write_file("b", counts_read("M1", "270102*0900", [("10", 104), ("11", 52)]))
-    write_file("c", dex("ID1*M1\nPA1*10\nPA1*11\nPA2*55\nEA3**260105*0900**270102*0900"))
+    write_file("a", record("M1", "261228*0900", "10=100 11=50"))
+    write_file("b", record("M1", "270102*0900", "10=104 11=52"))
+    write_file("c", record("M1", "260105*0900", "10 11=55", after: "270102*0900"))
     expect refill("a b c") == CommandResult {
       exit_code: 1,
       stdout: """
@@ -480,10 +462,10 @@ test "a set-back clock is noticed for a selection that its record lacks" with sc
 test "the record from a corrected clock is named, so that it can be taken out" with scenarios {
   with_tool(() => {
     write_cola_tables(1, "M1,2026-12-21,09:00\nM1,2026-12-28,09:00")
-    write_file("a", read_after("271207*0900", "261214*0900", "80"))
-    write_file("b", read_after("261214*0900", "261221*0900", "90"))
-    write_file("c", read_after("261221*0900", "261228*0900", "100"))
-    write_file("d", read_after("261228*0900", "270105*0900", "109"))
+    write_file("a", record("M1", "261214*0900", "10=80", after: "271207*0900"))
+    write_file("b", record("M1", "261221*0900", "10=90", after: "261214*0900"))
+    write_file("c", record("M1", "261228*0900", "10=100", after: "261221*0900"))
+    write_file("d", record("M1", "270105*0900", "10=109", after: "261228*0900"))
     (filled, last_read) = ("2026-12-28 09:00:00", "2027-01-05 09:00:00")
     expect refill("a b c d") == CommandResult {
       exit_code: 1,
@@ -495,7 +477,7 @@ test "the record from a corrected clock is named, so that it can be taken out" w
 
     // M1 isn't on the route, and M2's fill is later than the read that its record names.
     write_cola_tables(2, "M1,2026-12-28,09:00\nM2,2026-12-28,09:00")
-    write_file("e", dex("ID1*M2\nPA1*10\nPA2*80\nEA3**261214*0900**261220*0900") + nine_sold("M2"))
+    write_reads("e", [record("M2", "261214*0900", "10=80", after: "261220*0900"), nine_sold("M2")])
     expect refill("--machine M2 a b c d e")
       == CommandResult { stdout: exact_list("M2", filled, last_read, 9) }
   })
@@ -504,8 +486,8 @@ test "the record from a corrected clock is named, so that it can be taken out" w
 test "a set-back record leaves a Load if no read is dated since the fill" with scenarios {
   with_tool(() => {
     write_cola_tables(1, "M1,2027-01-01,09:00")
-    write_file("a", cola_read("M1", "261221*0900", 90))
-    write_file("b", read_after("270101*0900", "261228*0900", "97"))
+    write_file("a", record("M1", "261221*0900", "10=90"))
+    write_file("b", record("M1", "261228*0900", "10=97", after: "270101*0900"))
     outcome = refill("--machine M1 --visit 2027-01-05T09:00 a b")
     expect outcome.stdout.contains("unknown  unknown  about 4  no read since the fill\n")
     expect outcome.exit_code == 1 and outcome.stderr == set_back_message("b:2")
@@ -526,13 +508,12 @@ test "each copy of a set-back record is located and leaves no number, and no oth
   )
   named = each(just_before, from, "261230*0900", "271207*0900")
   at = each("090105*0900", "260105*0900", "261228*0830", "261230*0900")
-  counts = each("", "PA1*10\nPA2*100\n", "PA1*10\nPA2*100\nPA1*11\nPA2*50\n")
+  counts = each("", "10=100", "10=100 11=50")
 
   with_tool(() => {
     write_file("fills", "machine,date,time\nM1,2026-12-28,{of_day}")
-    lifetimes = [("10", 100), ("11", 50)]
-    write_reads("old", ["261214*0900", read_at].map(when => counts_read("M1", when, lifetimes)))
-    for file in ["x", "y"] { write_file(file, dex("ID1*M1\n{counts}EA3**{at}**{named}")) }
+    write_reads("old", ["261214*0900", read_at].map(when => record("M1", when, "10=100 11=50")))
+    for file in ["x", "y"] { write_file(file, record("M1", at, counts, after: named)) }
     outcome = refill("x old 3 y")
 
     is_set_back = at < named and named >= from
@@ -588,7 +569,8 @@ test "a mistake in the operator's own files stops the run" with scenarios {
 
 test "a machine's text can't control the terminal" with scenarios {
   with_tool(() => {
-    write_file("evil", dex("ID1*\u{1b}[2J***\u{1b}[2J\nID5*270101*0900\nPA1*\u{1b}[2J"))
+    clear = "\u{1b}[2J"
+    write_file("evil", record(clear, "270101*0900", clear, location: clear, dated_by: :id5))
     expect refill("evil").stdout.count("\u{fffd}[2J") == 3
   })
 }
@@ -629,8 +611,8 @@ test "a visit adds a Load to each line, and the total and exit code go by it" wi
 
 test "a Load with a number leaves the line's note as it was" with scenarios {
   with_tool(() => {
-    write_file("0", dex("ID1*M1\nPA1*10\nPA2*500\nID5*261220*0900"))
-    write_file("3", read_on(3, "109", "60"))
+    write_file("0", record("M1", "261220*0900", "10=500", dated_by: :id5))
+    write_file("3", record("M1", "270103*0900", "10=109 11=60", location: "Lobby"))
     stdout = refill("--visit 2027-01-05T09:00 0 1 3").stdout
     expect stdout.contains("9  about 18  an older read has a higher count: is the clock right?\n")
     expect stdout.contains("8   about 8  sold more than it holds: is a fill unrecorded?\n")
@@ -640,9 +622,12 @@ test "a Load with a number leaves the line's note as it was" with scenarios {
 test "with no read, fill or latest count, Load is unknown for Sold's reason" with scenarios {
   with_tool(() => {
     write_cola_tables(4, "M1,2027-01-01,\nM3,2027-01-09,\nM4,2027-01-09,")
-    write_file("a", cola_read("M2", "270101*0900", 1) + cola_read("M2", "270103*0900", 5))
-    write_file("b", cola_read("M3", "270101*0900", 1) + cola_read("M3", "270103*0900", 5))
-    write_file("c", dex("ID1*M3\nID5*270104*0900") + dex("ID1*M4\nID5*270104*0900"))
+    write_reads("a", [record("M2", "270101*0900", "10=1"), record("M2", "270103*0900", "10=5")])
+    write_reads("b", [record("M3", "270101*0900", "10=1"), record("M3", "270103*0900", "10=5")])
+    write_reads("c", [
+      record("M3", "270104*0900", "", dated_by: :id5),
+      record("M4", "270104*0900", "", dated_by: :id5),
+    ])
     rows = refill("--visit 2027-01-12 a b c").stdout.lines().filter(line => line.starts_with("10 "))
     expect rows.map(row => "{row.trim_prefix("10         Cola           20  unknown  unknown  ")}")
       == [
@@ -678,7 +663,7 @@ test "the truck adds up each product, after the lists and before the footer" wit
 test "a truck with no lines is unknown, and never zero" with scenarios {
   with_tool(() => {
     write_file("slots", "machine,selection,capacity\n")
-    write_file("blank", dex("ID1*M1\nID5*270103*0900"))
+    write_file("blank", record("M1", "270103*0900", "", dated_by: :id5))
     outcome = refill("--visit 2027-01-04 blank")
     expect outcome.exit_code == 1
     expect outcome.stdout.ends_with(
@@ -694,12 +679,6 @@ test "a visit in another form, or an impossible one, stops the run" with scenari
       expect outcome.exit_code == 2 and outcome.stdout == "" and outcome.stderr.contains("--visit")
     }
   })
-}
-
-// A read that names no previous one, with each selection's lifetime count.
-fn counts_read(machine: Str, at: Str, lifetimes: [(Str, Int)]) -> Text {
-  segments = lifetimes.map(((selection, count)) => "PA1*{selection}*150\nPA2*{count}**\n")
-  dex("ID1*{machine}\n{segments.join("")}EA3*1*{at}")
 }
 
 fn write_tables(slot_rows: [Str], fill_rows: [Str]) {
@@ -719,12 +698,12 @@ test "machines that are only read at their fills get loads, and a truck" with sc
       ["VM1,2027-01-01,09:00", "VM2,2026-12-29,09:00"],
     )
     write_reads("a.dex", [
-      counts_read("VM1", "20261218*0900", [("10", 100), ("11", 50), ("12", 7)]),
-      counts_read("VM2", "20261222*0900", [("A1", 10), ("A2", 200)]),
+      record("VM1", "20261218*0900", "10=100 11=50 12=7"),
+      record("VM2", "20261222*0900", "A1=10 A2=200"),
     ])
     write_reads("b.dex", [
-      counts_read("VM1", "20270101*0900", [("10", 128), ("11", 59), ("12", 7)]),
-      counts_read("VM2", "20261229*0900", [("A1", 13), ("A2", 209)]),
+      record("VM1", "20270101*0900", "10=128 11=59 12=7"),
+      record("VM2", "20261229*0900", "A1=13 A2=209"),
     ])
 
     expect refill("--visit 2027-01-08T09:00 a.dex b.dex") == CommandResult {
@@ -762,12 +741,12 @@ test "a forecast adds to an exact number or to \"up to\", until the end of a dat
       ["VM1,2027-01-01,00:00", "VM2,2027-01-02,12:00"],
     )
     write_reads("a.dex", [
-      counts_read("VM1", "20270101*0000", [("10", 100), ("11", 50)]),
-      dex("ID1*VM1\nPA1*10*150\nPA2*108**1\nPA1*11*150\nPA2*55**1\nEA3*1*20270105*0000"),
+      record("VM1", "20270101*0000", "10=100 11=50"),
+      record("VM1", "20270105*0000", "10=108**1 11=55**1"),
     ])
     write_reads("b.dex", [
-      cola_read("VM2", "20270101*0000", 30),
-      cola_read("VM2", "20270104*0000", 37),
+      record("VM2", "20270101*0000", "10=30"),
+      record("VM2", "20270104*0000", "10=37"),
     ])
 
     expect refill("--visit 2027-01-06 a.dex b.dex") == CommandResult {
@@ -802,16 +781,16 @@ test "a rate goes back 28 days, and no further than a drop or reads that differ"
       ["VM1,2027-01-01,09:00"],
     )
     write_reads("new.dex", [
-      counts_read("VM1", "20270101*0900", [("10", 156), ("11", 12), ("12", 44)]),
-      counts_read("VM1", "20261218*0900", [("10", 145), ("11", 2), ("12", 40)]),
+      record("VM1", "20270101*0900", "10=156 11=12 12=44"),
+      record("VM1", "20261218*0900", "10=145 11=2 12=40"),
     ])
     write_reads("old.dex", [
-      counts_read("VM1", "20261120*0900", [("10", 0), ("11", 500), ("12", 0)]),
-      counts_read("VM1", "20261204*0900", [("10", 100), ("11", 520), ("12", 10)]),
-      counts_read("VM1", "20261211*0900", [("10", 140), ("11", 530), ("12", 20)]),
-      counts_read("VM1", "20261211*0900", [("10", 140), ("11", 530), ("12", 21)]),
-      counts_read("VM1", "20261218*0900", [("10", 145), ("11", 2), ("12", 40)]),
-      counts_read("VM1", "20270101*0900", [("10", 156), ("11", 12), ("12", 44)]),
+      record("VM1", "20261120*0900", "10=0 11=500 12=0"),
+      record("VM1", "20261204*0900", "10=100 11=520 12=10"),
+      record("VM1", "20261211*0900", "10=140 11=530 12=20"),
+      record("VM1", "20261211*0900", "10=140 11=530 12=21"),
+      record("VM1", "20261218*0900", "10=145 11=2 12=40"),
+      record("VM1", "20270101*0900", "10=156 11=12 12=44"),
     ])
 
     expect refill("--visit 2027-01-08T09:00 new.dex old.dex") == CommandResult {
@@ -841,14 +820,14 @@ test "a forecast starts at a fill after the last read, and takes a day of histor
       ["VM1,2027-01-04,", "VM2,2027-01-05,00:00", "VM3,2027-01-05,00:00"],
     )
     write_reads("a.dex", [
-      cola_read("VM1", "20261221*0900", 100),
-      cola_read("VM1", "20261228*0900", 114),
+      record("VM1", "20261221*0900", "10=100"),
+      record("VM1", "20261228*0900", "10=114"),
     ])
     write_reads("b.dex", [
-      cola_read("VM2", "20270105*0000", 10),
-      cola_read("VM2", "20270106*0000", 13),
-      cola_read("VM3", "20270105*0000", 10),
-      cola_read("VM3", "20270105*2359", 13),
+      record("VM2", "20270105*0000", "10=10"),
+      record("VM2", "20270106*0000", "10=13"),
+      record("VM3", "20270105*0000", "10=10"),
+      record("VM3", "20270105*2359", "10=13"),
     ])
 
     expect refill("--visit 2027-01-08T00:00 a.dex b.dex") == CommandResult {
@@ -889,14 +868,13 @@ test "the truck counts unknown selections, and lines with no product" with scena
       ["VM1,2027-01-01,09:00", "VM2,2027-01-01,09:00"],
     )
     write_reads("a.dex", [
-      counts_read("VM1", "20270101*0900", [("9", 5), ("10", 100), ("11", 50)]),
-      counts_read("VM1", "20270105*0900", [("9", 6), ("10", 104), ("11", 3)]),
+      record("VM1", "20270101*0900", "9=5 10=100 11=50"),
+      record("VM1", "20270105*0900", "9=6 10=104 11=3"),
     ])
     write_reads("b.dex", [
-      counts_read("VM2", "20270105*0900", [("10", 99), ("11", 99), ("12", 99)])
-        .replace("*99*", "*999*"),
-      counts_read("VM2", "20261225*0900", [("10", 10), ("11", 0), ("12", 1)]),
-      counts_read("VM2", "20270101*0900", [("10", 16), ("11", 2), ("12", 4)]),
+      record("VM2", "20270105*0900", "10=99 11=99 12=99").replace("*99", "*999"),
+      record("VM2", "20261225*0900", "10=10 11=0 12=1"),
+      record("VM2", "20270101*0900", "10=16 11=2 12=4"),
     ])
 
     outcome = refill("--visit 2027-01-08T09:00 a.dex b.dex")
@@ -942,17 +920,17 @@ test "there's no forecast for a visit in the past, or with a clock that was neve
       ],
     )
     write_reads("a.dex", [
-      cola_read("VM1", "20270101*0900", 100),
-      cola_read("VM1", "20270105*0900", 104),
-      cola_read("VM2", "20270101*0900", 100),
-      cola_read("VM2", "20270105*0901", 104),
-      cola_read("VM3", "20261229*0900", 100),
-      cola_read("VM3", "20270105*0900", 107),
+      record("VM1", "20270101*0900", "10=100"),
+      record("VM1", "20270105*0900", "10=104"),
+      record("VM2", "20270101*0900", "10=100"),
+      record("VM2", "20270105*0901", "10=104"),
+      record("VM3", "20261229*0900", "10=100"),
+      record("VM3", "20270105*0900", "10=107"),
     ])
     write_reads("new-board.dex", [
-      cola_read("VM4", "20000102*0900", 2),
-      cola_read("VM4", "20261219*0900", 100),
-      cola_read("VM4", "20261226*0900", 107),
+      record("VM4", "20000102*0900", "10=2"),
+      record("VM4", "20261219*0900", "10=100"),
+      record("VM4", "20261226*0900", "10=107"),
     ])
 
     outcome = refill("--visit 2027-01-05T09:00 a.dex new-board.dex")
@@ -995,8 +973,8 @@ test "there's no forecast for a visit in the past, or with a clock that was neve
 
 // Reads of selection 10 on 28 December and 5 January, with 9 sales between them.
 fn nine_sold(machine: Str) -> Text {
-  cola_read(machine, "261228*0900", 100)
-    + dex("ID1*{machine}\nPA1*10*150\nPA2*109**9\nEA3*1*270105*0900**261228*0900")
+  record(machine, "261228*0900", "10=100")
+    + record(machine, "270105*0900", "10=109**9", after: "261228*0900")
 }
 
 test "a planned fill that's already in the log doesn't empty the truck" with scenarios {
@@ -1006,7 +984,10 @@ test "a planned fill that's already in the log doesn't empty the truck" with sce
       ["A,2026-12-28,09:00", "A,2027-01-08,09:00", "B,2027-01-08,", "C,2027-01-08,03:00"],
     )
     write_reads("a.dex", [nine_sold("A"), nine_sold("B")])
-    write_reads("c.dex", [cola_read("C", "270107*0300", 100), cola_read("C", "270108*0300", 112)])
+    write_reads("c.dex", [
+      record("C", "270107*0300", "10=100"),
+      record("C", "270108*0300", "10=112"),
+    ])
 
     expect refill("--visit 2027-01-08T09:00 a.dex c.dex") == CommandResult {
       exit_code: 1,
@@ -1072,14 +1053,14 @@ fn with_three_machines(scene: fn()) {
       ["VM1,2027-01-01,09:00", "VM2,2027-01-01,09:00", "VM3,2027-01-01,09:00"],
     )
     write_reads("a.dex", [
-      counts_read("VM1", "20270101*0900", [("A1", 100), ("A2", 50)]),
-      counts_read("VM2", "20270101*0900", [("A1", 70), ("A2", 30)]),
-      counts_read("VM3", "20270101*0900", [("A1", 10), ("A2", 200)]),
+      record("VM1", "20270101*0900", "A1=100 A2=50"),
+      record("VM2", "20270101*0900", "A1=70 A2=30"),
+      record("VM3", "20270101*0900", "A1=10 A2=200"),
     ])
     write_reads("b.dex", [
-      counts_read("VM1", "20270105*0900", [("A1", 108), ("A2", 53)]),
-      counts_read("VM2", "20270105*0900", [("A1", 2), ("A2", 34)]),
-      counts_read("VM3", "20270105*0900", [("A1", 14), ("A2", 209)]),
+      record("VM1", "20270105*0900", "A1=108 A2=53"),
+      record("VM2", "20270105*0900", "A1=2 A2=34"),
+      record("VM3", "20270105*0900", "A1=14 A2=209"),
     ])
     scene()
   })
@@ -1174,11 +1155,11 @@ test "a mistake in another machine's row of a CSV file still stops the run" with
 }
 
 fn vm2_with_no_time() -> Text { dex("ID1*VM2\nPA1*A1*150\nPA2*3**") }
-fn vm3_with_unset_clock() -> Text { counts_read("VM3", "20000103*0900", [("A1", 1), ("A2", 1)]) }
+fn vm3_with_unset_clock() -> Text { record("VM3", "20000103*0900", "A1=1 A2=1") }
 
 test "a problem with another machine's record isn't printed or counted" with scenarios {
   with_three_machines(() => {
-    bad_count = dex("ID1*VM2\nPA1*A1*150\nPA2*x**\nEA3*1*20270106*0900")
+    bad_count = record("VM2", "20270106*0900", "A1=x**")
     write_reads("c.dex", [vm2_with_no_time(), bad_count, vm3_with_unset_clock()])
     expect refill("--machine VM1 a.dex b.dex c.dex") == CommandResult { stdout: vm1_list }
   })
@@ -1227,7 +1208,7 @@ test "a problem that's no one machine's is reported on any route" with scenarios
 
 test "a damaged record is reported even if it seems to be another machine's" with scenarios {
   with_three_machines(() => {
-    write_file("changed", counts_read("VM1", "20270106*0900", [("A1", 115)]).replace("VM1", "VM2"))
+    write_file("changed", record("VM1", "20270106*0900", "A1=115").replace("VM1", "VM2"))
     write_file("cut", "\r\nST*001*0001\r\nID1*VM2")
     for file in ["changed", "cut"] {
       outcome = refill("--machine VM1 a.dex b.dex {file}")
@@ -1259,10 +1240,10 @@ test "the refills match what two machines really sold" (a: Life, b: Life) with s
   first = a.machine("M1")
   second = b.machine("M2")
   var file = "", locations = List<Text>()
-  for (record, is_damaged) in second.records() + first.records() {
+  for (text, is_damaged) in second.records() + first.records() {
     // A record begins on the line after its DXS.
     if is_damaged { locations.push("refill: reads:{file.count("\n") + 2}") }
-    file.add(record)
+    file.add(text)
   }
 
   with_tool(() => {
@@ -1305,7 +1286,7 @@ test "the loads and the truck match a plain model" (
   with_tool(() => {
     write_file("slots", "machine,selection,capacity\n{first.slot_rows()}{second.slot_rows()}")
     write_file("fills", "machine,date,time\n{second.fill_rows()}{first.fill_rows()}")
-    write_reads("reads", records.map(((record, _)) => record))
+    write_reads("reads", records.map(((text, _)) => text))
     outcome = refill("--visit {given} reads")
     first.check_loads(outcome.stdout, visit_at)
     second.check_loads(outcome.stdout, visit_at)
@@ -1337,7 +1318,7 @@ test "a route has the whole fleet's lists for its stops, and a truck for just th
   with_tool(() => {
     write_file("slots", "machine,selection,capacity\n{both[0].slot_rows()}{both[1].slot_rows()}")
     write_file("fills", "machine,date,time\n{both[1].fill_rows()}{both[0].fill_rows()}")
-    write_reads("reads", records.map(((record, _)) => record))
+    write_reads("reads", records.map(((text, _)) => text))
     rest = if has_visit { "--visit {given} reads" } else { "reads" }
     whole = refill(rest)
     parts = whole.stdout.trim_end().split_text("\n\n").list()
