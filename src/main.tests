@@ -4,23 +4,31 @@ import server/scenarios { CommandResult, run_command, start_command, write_file 
 import ./machines { Machine, Step, Wait, sum_of_loads }
 import ./samples { dex, record }
 
-// M1 was filled on the 1st, and the files 1, 2 and 3 are its reads on those days.
-fn with_tool(scene: fn()) {
-  scenarios.run(main, autostart: false, () => {
-    write_file("slots", "machine,selection,capacity,product\nM1,10,20,Cola\nM1,11,8,Chips\n")
-    write_file("fills", "machine,date\nM1,2027-01-01\n")
-    write_file("1", record("M1", "270101*0900", "10=100**30 11=50**6", location: "Lobby"))
-    write_file("2", record("M1", "270102*0900", "10=104**4 11=51**1", location: "Lobby"))
-    write_file("3", record("M1", "270103*0900", "10=109**5 11=53**2", location: "Lobby"))
-    scene()
-  })
+// The disk starts empty, so each test writes all that it gives the command.
+fn with_tool(scene: fn()) { scenarios.run(main, autostart: false, () => scene()) }
+
+fn write_slots(rows: [Str]) {
+  write_file("slots", "machine,selection,capacity,product\n{rows.join("\n")}")
 }
+
+fn write_fills(rows: [Str]) { write_file("fills", "machine,date,time\n{rows.join("\n")}") }
+
+fn write_reads(file: Str, records: [Text]) { write_file(file, records.join("")) }
 
 const tables = "--capacities slots --fills fills"
 
 fn refill(files: Str) -> CommandResult { run_command("{tables} {files}") }
 
-const usual_list = """
+// M1 was filled on 1 January, and the files 1, 2 and 3 are its reads on the first three days.
+fn write_lobby_machine() {
+  write_slots(["M1,10,20,Cola", "M1,11,8,Chips"])
+  write_fills(["M1,2027-01-01,"])
+  write_file("1", record("M1", "270101*0900", "10=100**30 11=50**6", location: "Lobby"))
+  write_file("2", record("M1", "270102*0900", "10=104**4 11=51**1", location: "Lobby"))
+  write_file("3", record("M1", "270103*0900", "10=109**5 11=53**2", location: "Lobby"))
+}
+
+const lobby_list = """
   Machine M1 (Lobby)
   Filled 2027-01-01, last read 2027-01-03 09:00:00
   Selection  Product  Capacity  Sold  Refill  Note
@@ -32,14 +40,29 @@ const usual_list = """
 
 test "missing, repeated and shuffled collections give the same list" with scenarios {
   with_tool(() => {
+    write_lobby_machine()
     for files in ["1 2 3", "1 3", "3 1 2 3 2 1"] {
-      expect refill(files) == CommandResult { stdout: usual_list }
+      expect refill(files) == CommandResult { stdout: lobby_list }
     }
+  })
+}
+
+test "the product and time columns may be left out" with scenarios {
+  with_tool(() => {
+    write_lobby_machine()
+    write_file("dates", "machine,date\nM1,2027-01-01\n")
+    expect run_command("--capacities slots --fills dates 1 3")
+      == CommandResult { stdout: lobby_list }
+
+    write_file("sizes", "machine,selection,capacity\nM1,10,20\nM1,11,8\n")
+    expect run_command("--capacities sizes --fills fills 1 3")
+      == CommandResult { stdout: lobby_list.replace("Cola", "    ").replace("Chips", "     ") }
   })
 }
 
 test "a record that fails its checksum adds nothing, and is located" with scenarios {
   with_tool(() => {
+    write_lobby_machine()
     third = record("M1", "270103*0900", "10=109**5 11=53**2", location: "Lobby")
     fourth = record("M1", "270104*0900", "10=110 11=54", location: "Lobby")
     write_reads("both", [third, fourth.replace("*54", "*59")])
@@ -49,12 +72,13 @@ test "a record that fails its checksum adds nothing, and is located" with scenar
       "refill: both:13: left out lines 13-20: the record's checksum"
     )
     expect outcome.stdout
-      == "{usual_list}\nThe audit files had 1 problem, so some sales may be missing.\n"
+      == "{lobby_list}\nThe audit files had 1 problem, so some sales may be missing.\n"
   })
 }
 
 test "a count that goes backward makes only that selection unknown" with scenarios {
   with_tool(() => {
+    write_lobby_machine()
     write_file("4", record("M1", "270104*0900", "10=2**2 11=60**7", location: "Lobby"))
     expect refill("1 3 4") == CommandResult {
       exit_code: 1,
@@ -73,9 +97,10 @@ test "a count that goes backward makes only that selection unknown" with scenari
 
 test "the list says when a number is only a limit, or can't be given" with scenarios {
   with_tool(() => {
+    write_lobby_machine()
     expect refill("1").stdout.ends_with("{at_the_fill}\nTotal to load: unknown\n")
     expect refill("3").stdout.ends_with("no read at or before the fill\nTotal to load: unknown\n")
-    write_file("fills", "machine,date\nM1,2027-01-02\n")
+    write_fills(["M1,2027-01-02,"])
     expect refill("1 3").stdout
       .ends_with("up to 3  up to 3  the count at the fill is uncertain\nTotal to load: up to 12\n")
   })
@@ -83,15 +108,18 @@ test "the list says when a number is only a limit, or can't be given" with scena
 
 test "a higher count from a clock that was reset to 2010 or later gets a warning" with scenarios {
   with_tool(() => {
+    write_lobby_machine()
     write_file("reset", record("M1", "100101*0005", "10=115 11=53", dated_by: :id5))
     warning = "an older read has a higher count: is the clock right?"
     expect refill("1 3 reset")
-      == CommandResult { stdout: usual_list.replace("9\n", "9  {warning}\n") }
+      == CommandResult { stdout: lobby_list.replace("9\n", "9  {warning}\n") }
   })
 }
 
 test "one file is enough if it names the read at the fill" with scenarios {
   with_tool(() => {
+    write_slots(["M1,10,20,Cola", "M1,11,8,Chips"])
+    write_fills(["M1,2027-01-01,"])
     write_file("only", record("M1", "270102*0900", "10=104**4 11=51**1", after: "270101*0900"))
     outcome = refill("only only")
     expect outcome.exit_code == 0 and outcome.stdout.ends_with("Total to load: up to 5\n")
@@ -102,7 +130,8 @@ const up_to_nine = "up to 9  up to 9  the count at the fill is uncertain\nTotal 
 
 test "losing the first of two reads on the day of a fill loses no sales" with scenarios {
   with_tool(() => {
-    write_file("slots", "machine,selection,capacity\nM1,10,20\n")
+    write_slots(["M1,10,20,"])
+    write_fills(["M1,2027-01-01,"])
     write_file("1", record("M1", "270101*0900", "10=100**7", after: "261228*0900"))
     write_file("2", record("M1", "270101*2300", "10=106**6", after: "270101*0900"))
     write_file("3", record("M1", "270105*0900", "10=109**3", after: "270101*2300"))
@@ -112,7 +141,8 @@ test "losing the first of two reads on the day of a fill loses no sales" with sc
 
 test "a count that the first read on the day of a fill lacks loses no sales" with scenarios {
   with_tool(() => {
-    write_file("slots", "machine,selection,capacity\nM1,10,20\n")
+    write_slots(["M1,10,20,"])
+    write_fills(["M1,2027-01-01,"])
     write_file("0", record("M1", "261228*0900", "10=93**5"))
     write_file("1", record("M1", "270101*0900", "", dated_by: :id5))
     write_file("2", record("M1", "270101*2300", "10=106**6"))
@@ -132,8 +162,8 @@ test "a count that the first read on the day of a fill lacks loses no sales" wit
 
 test "losing the read nearest to a fill with a time loses no sales" with scenarios {
   with_tool(() => {
-    write_file("slots", "machine,selection,capacity\nM1,10,20\n")
-    write_file("fills", "machine,date,time\nM1,2027-01-01,09:00\n")
+    write_slots(["M1,10,20,"])
+    write_fills(["M1,2027-01-01,09:00"])
     write_file("1", record("M1", "270101*0900", "10=100**7", after: "261228*0900"))
     write_file("2", record("M1", "270101*0914", "10=102**2", after: "270101*0900"))
     write_file("3", record("M1", "270105*0900", "10=109**7", after: "270101*0914"))
@@ -141,7 +171,7 @@ test "losing the read nearest to a fill with a time loses no sales" with scenari
     expect refill("2 3").stdout.ends_with(up_to_nine)
 
     // Now the missing read is the farther one.
-    write_file("fills", "machine,date,time\nM1,2027-01-01,09:10\n")
+    write_fills(["M1,2027-01-01,09:10"])
     for files in ["1 2 3", "2 3"] { expect refill(files).stdout.ends_with("Total to load: 7\n") }
   })
 }
@@ -150,7 +180,8 @@ const up_to_nineteen = "up to 19  up to 19  the count at the fill is uncertain"
 
 test "a lost read loses no sales of a selection that the record naming it lacks" with scenarios {
   with_tool(() => {
-    write_tables(["M1,10,20,Cola", "M1,11,20,Water"], ["M1,2026-12-28,"])
+    write_slots(["M1,10,20,Cola", "M1,11,20,Water"])
+    write_fills(["M1,2026-12-28,"])
     write_file("a", record("M1", "261221*0900", "10=90 11=90"))
     write_file("b", record("M1", "261228*1500", "10 11=106**6", after: "261228*0900"))
     write_file("c", record("M1", "270105*0900", "10=109**3 11=109**3", after: "261228*1500"))
@@ -174,7 +205,8 @@ test "a lost read loses no sales if the record naming it has no selections" with
   // The last record names the lost read too, if the machine doesn't update that time.
   named = each("261228*0914", "261228*0900")
   with_tool(() => {
-    write_cola_tables(1, "M1,2026-12-28,09:00")
+    write_slots(["M1,10,20,Cola"])
+    write_fills(["M1,2026-12-28,09:00"])
     write_file("a", record("M1", "261221*0900", "10=90"))
     write_file("b", record("M1", "261228*0914", "", after: "261228*0900"))
     write_file("c", record("M1", "270105*0900", "10=109**3", after: named))
@@ -186,7 +218,8 @@ test "a lost read loses no sales if the record naming it has no selections" with
 
 test "a read that names a later one as its previous isn't taken for an old one" with scenarios {
   with_tool(() => {
-    write_file("slots", "machine,selection,capacity\nM1,10,20\n")
+    write_slots(["M1,10,20,"])
+    write_fills(["M1,2027-01-01,"])
     write_file("1", record("M1", "270101*0900", "10=100**7", after: "261228*0900"))
     write_file("2", record("M1", "270103*0900", "10=104**4", after: "270101*0900"))
     write_file("3", record("M1", "270105*0900", "10=109**5", after: "270103*0900"))
@@ -207,8 +240,8 @@ test "a read that names a later one as its previous isn't taken for an old one" 
 
 test "a refill with nothing to go on needs attention, and is never zero" with scenarios {
   with_tool(() => {
-    write_file("slots", "machine,selection,capacity\nM1,10,20\n")
-    write_file("fills", "machine,date\nM1,2027-01-01\nM2,2027-01-01\n")
+    write_slots(["M1,10,20,"])
+    write_fills(["M1,2027-01-01,", "M2,2027-01-01,"])
     write_file("second", record("M1", "270101*2300", "10=106", after: "270101*0900"))
     expect refill("second") == CommandResult {
       exit_code: 1,
@@ -231,14 +264,6 @@ test "a refill with nothing to go on needs attention, and is never zero" with sc
     outcome = refill("first second")
     expect outcome.exit_code == 1 and outcome.stdout.contains("Total to load: up to 6\n")
   })
-}
-
-// The machines from M1 on each have a slot for 20 of selection 10.
-fn write_cola_tables(machine_count: Int, fill_rows: Str) {
-  var slots = "machine,selection,capacity,product\n"
-  for number in 1..=machine_count { slots.add("M{number},10,20,Cola\n") }
-  write_file("slots", slots)
-  write_file("fills", "machine,date,time\n{fill_rows}")
 }
 
 // The list of a machine whose one selection is unknown. The times are as the heading gives them.
@@ -269,7 +294,8 @@ const one_problem = "The audit files had 1 problem, so some sales may be missing
 
 test "a machine whose only read is at its fill isn't told to load 0" with scenarios {
   with_tool(() => {
-    write_cola_tables(1, "M1,2027-01-01,09:05")
+    write_slots(["M1,10,20,Cola"])
+    write_fills(["M1,2027-01-01,09:05"])
     write_file("a", record("M1", "270101*0900", "10=100"))
     expect refill("a") == CommandResult {
       exit_code: 1,
@@ -280,7 +306,8 @@ test "a machine whose only read is at its fill isn't told to load 0" with scenar
 
 test "a number takes a read more than 15 minutes after the fill" with scenarios {
   with_tool(() => {
-    write_cola_tables(2, "M1,2027-01-01,09:05\nM2,2027-01-01,09:05")
+    write_slots(["M1,10,20,Cola", "M2,10,20,Cola"])
+    write_fills(["M1,2027-01-01,09:05", "M2,2027-01-01,09:05"])
     write_reads("a", [record("M1", "270101*0900", "10=100"), record("M1", "270101*0920", "10=101")])
     write_reads("b", [record("M2", "270101*0900", "10=100"), record("M2", "270101*0921", "10=101")])
     first = unknown_list("M1", "2027-01-01 09:05:00", "2027-01-01 09:20:00", at_the_fill)
@@ -291,7 +318,8 @@ test "a number takes a read more than 15 minutes after the fill" with scenarios 
 
 test "with no time, the 15 minutes run from the day's first read, here or named" with scenarios {
   with_tool(() => {
-    write_cola_tables(3, "M1,2027-01-01,\nM2,2027-01-01,\nM3,2027-01-01,")
+    write_slots(["M1,10,20,Cola", "M2,10,20,Cola", "M3,10,20,Cola"])
+    write_fills(["M1,2027-01-01,", "M2,2027-01-01,", "M3,2027-01-01,"])
     write_reads("a", [record("M1", "270101*0900", "10=100"), record("M1", "270101*0910", "10=100")])
     write_reads("b", [
       record("M2", "270101*0900", "10=100"),
@@ -315,7 +343,8 @@ test "with no time, the 15 minutes run from the day's first read, here or named"
 
 test "a damaged later read gives no number, and a good one with no sales gives 0" with scenarios {
   with_tool(() => {
-    write_cola_tables(2, "M1,2027-01-01,09:05\nM2,2027-01-01,10:05")
+    write_slots(["M1,10,20,Cola", "M2,10,20,Cola"])
+    write_fills(["M1,2027-01-01,09:05", "M2,2027-01-01,10:05"])
     write_reads("1", [record("M1", "270101*0900", "10=100"), record("M2", "270101*1000", "10=50")])
     damaged = record("M1", "270105*0900", "10=108").replace("*108", "*109")
     write_reads("5", [damaged, record("M2", "270105*1000", "10=50")])
@@ -329,7 +358,8 @@ test "a damaged later read gives no number, and a good one with no sales gives 0
 
 test "when the last read was at the fill, sales that were unknown keep their note" with scenarios {
   with_tool(() => {
-    write_file("fills", "machine,date,time\nM1,2027-01-01,09:05\n")
+    write_slots(["M1,10,20,Cola", "M1,11,8,Chips"])
+    write_fills(["M1,2027-01-01,09:05"])
     write_file("a", record("M1", "270101*0900", "10=100 11=40 12=7", dated_by: :id5))
     write_file("b", record("M1", "270101*0910", "10=100 11=0 12=7", dated_by: :id5))
     expect refill("a b") == CommandResult {
@@ -356,7 +386,8 @@ fn never_set_message(location: Str) -> Text {
 
 test "a new control board's read doesn't pass for an old one" with scenarios {
   with_tool(() => {
-    write_cola_tables(2, "M1,2027-01-01,09:05\nM2,2027-01-01,10:05")
+    write_slots(["M1,10,20,Cola", "M2,10,20,Cola"])
+    write_fills(["M1,2027-01-01,09:05", "M2,2027-01-01,10:05"])
     write_reads("a", [record("M1", "270101*0900", "10=100"), record("M1", "270103*0900", "10=109")])
     write_file("new-board", record("M1", "000102*0900", "10=2"))
     write_reads("b", [record("M2", "270101*1000", "10=50"), record("M2", "270103*1000", "10=54")])
@@ -372,7 +403,8 @@ test "a new control board's read doesn't pass for an old one" with scenarios {
 
 test "a clock was never set if it's before 2010, which outranks a read at the fill" with scenarios {
   with_tool(() => {
-    write_cola_tables(2, "M1,2027-01-01,09:05\nM2,2027-01-01,09:05")
+    write_slots(["M1,10,20,Cola", "M2,10,20,Cola"])
+    write_fills(["M1,2027-01-01,09:05", "M2,2027-01-01,09:05"])
     write_reads("a", [record("M1", "270101*0900", "10=100"), record("M1", "091231*2359", "10=2")])
     write_reads("b", [record("M2", "100101*0000", "10=2"), record("M2", "270101*0900", "10=100")])
     write_file("c", record("M2", "270103*0900", "10=109"))
@@ -388,6 +420,9 @@ test "a clock was never set if it's before 2010, which outranks a read at the fi
 
 test "a read from before 2010 needs no counts, and leaves other notes alone" with scenarios {
   with_tool(() => {
+    write_slots(["M1,10,20,Cola", "M1,11,8,Chips"])
+    write_fills(["M1,2027-01-01,"])
+    write_file("1", record("M1", "270101*0900", "10=100**30 11=50**6"))
     write_file("4", record("M1", "270104*0900", "10=2**2 11=60**7", location: "Lobby"))
     write_file("blank", record("M1", "19700101*0000", "", dated_by: :id5))
     outcome = refill("blank 1 4")
@@ -399,20 +434,24 @@ test "a read from before 2010 needs no counts, and leaves other notes alone" wit
 
 test "a read from before 2010 is still a read, unless its record can't be used" with scenarios {
   with_tool(() => {
+    write_lobby_machine()
     write_file("new-board", record("M1", "000102*0900", "10=2", dated_by: :id5))
     stdout = refill("new-board").stdout
     expect stdout.contains("last read 2000-01-02 09:00:00\n")
     expect stdout.contains("20  unknown  unknown  no read since the fill\n")
 
     write_file("odd", record("M1", "000102*0900", "10=many", dated_by: :id5))
-    expect refill("1 3 odd").stdout == "{usual_list}\n{one_problem}"
+    expect refill("1 3 odd").stdout == "{lobby_list}\n{one_problem}"
   })
 }
 
 test "a read that only names one from before 2010 is used as any other" with scenarios {
   with_tool(() => {
+    write_slots(["M1,10,20,Cola", "M1,11,8,Chips"])
+    write_fills(["M1,2027-01-01,"])
     write_file("1", record("M1", "270101*0900", "10=100 11=50", after: "000102*0900"))
-    expect refill("1 3") == CommandResult { stdout: usual_list }
+    write_file("3", record("M1", "270103*0900", "10=109**5 11=53**2", location: "Lobby"))
+    expect refill("1 3") == CommandResult { stdout: lobby_list }
   })
 }
 
@@ -424,7 +463,8 @@ fn set_back_message(location: Str) -> Text {
 
 test "a set-back read doesn't pass for the lost one at the fill" with scenarios {
   with_tool(() => {
-    write_cola_tables(1, "M1,2026-12-28,")
+    write_slots(["M1,10,20,Cola"])
+    write_fills(["M1,2026-12-28,"])
     write_file("a", record("M1", "261221*0900", "10=90"))
     write_file("b", record("M1", "261228*0830", "10=109**9", after: "261228*0900"))
     write_file("c", record("M1", "261230*0830", "10=112**3", after: "261228*0830"))
@@ -438,7 +478,8 @@ test "a set-back read doesn't pass for the lost one at the fill" with scenarios 
 
 test "a set-back clock is noticed for a selection that its record lacks" with scenarios {
   with_tool(() => {
-    write_tables(["M1,10,20,Cola", "M1,11,20,Water"], ["M1,2026-12-28,09:00"])
+    write_slots(["M1,10,20,Cola", "M1,11,20,Water"])
+    write_fills(["M1,2026-12-28,09:00"])
     write_file("a", record("M1", "261228*0900", "10=100 11=50"))
     write_file("b", record("M1", "270102*0900", "10=104 11=52"))
     write_file("c", record("M1", "260105*0900", "10 11=55", after: "270102*0900"))
@@ -461,7 +502,8 @@ test "a set-back clock is noticed for a selection that its record lacks" with sc
 
 test "the record from a corrected clock is named, so that it can be taken out" with scenarios {
   with_tool(() => {
-    write_cola_tables(1, "M1,2026-12-21,09:00\nM1,2026-12-28,09:00")
+    write_slots(["M1,10,20,Cola"])
+    write_fills(["M1,2026-12-21,09:00", "M1,2026-12-28,09:00"])
     write_file("a", record("M1", "261214*0900", "10=80", after: "271207*0900"))
     write_file("b", record("M1", "261221*0900", "10=90", after: "261214*0900"))
     write_file("c", record("M1", "261228*0900", "10=100", after: "261221*0900"))
@@ -476,7 +518,8 @@ test "the record from a corrected clock is named, so that it can be taken out" w
     expect refill("b c d") == CommandResult { stdout: exact_list("M1", filled, last_read, 9) }
 
     // M1 isn't on the route, and M2's fill is later than the read that its record names.
-    write_cola_tables(2, "M1,2026-12-28,09:00\nM2,2026-12-28,09:00")
+    write_slots(["M1,10,20,Cola", "M2,10,20,Cola"])
+    write_fills(["M1,2026-12-28,09:00", "M2,2026-12-28,09:00"])
     write_reads("e", [record("M2", "261214*0900", "10=80", after: "261220*0900"), nine_sold("M2")])
     expect refill("--machine M2 a b c d e")
       == CommandResult { stdout: exact_list("M2", filled, last_read, 9) }
@@ -485,7 +528,8 @@ test "the record from a corrected clock is named, so that it can be taken out" w
 
 test "a set-back record leaves a Load if no read is dated since the fill" with scenarios {
   with_tool(() => {
-    write_cola_tables(1, "M1,2027-01-01,09:00")
+    write_slots(["M1,10,20,Cola"])
+    write_fills(["M1,2027-01-01,09:00"])
     write_file("a", record("M1", "261221*0900", "10=90"))
     write_file("b", record("M1", "261228*0900", "10=97", after: "270101*0900"))
     outcome = refill("--machine M1 --visit 2027-01-05T09:00 a b")
@@ -493,7 +537,7 @@ test "a set-back record leaves a Load if no read is dated since the fill" with s
     expect outcome.exit_code == 1 and outcome.stderr == set_back_message("b:2")
 
     // With no fill, or one that's later than the named read, the record isn't set back.
-    write_cola_tables(1, each("", "M1,2027-01-02,"))
+    write_fills([each("", "M1,2027-01-02,")])
     expect refill("a b").stderr == ""
   })
 }
@@ -511,10 +555,12 @@ test "each copy of a set-back record is located and leaves no number, and no oth
   counts = each("", "10=100", "10=100 11=50")
 
   with_tool(() => {
-    write_file("fills", "machine,date,time\nM1,2026-12-28,{of_day}")
+    write_slots(["M1,10,20,Cola", "M1,11,8,Chips"])
+    write_fills(["M1,2026-12-28,{of_day}"])
     write_reads("old", ["261214*0900", read_at].map(when => record("M1", when, "10=100 11=50")))
+    write_file("latest", record("M1", "270103*0900", "10=109**5 11=53**2"))
     for file in ["x", "y"] { write_file(file, record("M1", at, counts, after: named)) }
-    outcome = refill("x old 3 y")
+    outcome = refill("x old latest y")
 
     is_set_back = at < named and named >= from
     is_unset = at < "100101"
@@ -537,12 +583,13 @@ test "each copy of a set-back record is located and leaves no number, and no oth
 
 test "files that can't be used are reported, and the rest still count" with scenarios {
   with_tool(() => {
+    write_lobby_machine()
     write_file("odd", dex("ID1*M1\nPA1*10\nPA2*many"))
     write_file("cut", "\r\nST*001*0001\r\nID1*M1")
     write_file("empty", "")
     expect refill("1 cut odd missing empty 3") == CommandResult {
       exit_code: 1,
-      stdout: "{usual_list}\nThe audit files had 4 problems, so some sales may be missing.\n",
+      stdout: "{lobby_list}\nThe audit files had 4 problems, so some sales may be missing.\n",
       stderr: """
         refill: cut:2: left out lines 2-3: the record ends without a G85 checksum
         refill: odd:5: left out the record: a sales count isn't a whole number
@@ -556,10 +603,11 @@ test "files that can't be used are reported, and the rest still count" with scen
 
 test "a mistake in the operator's own files stops the run" with scenarios {
   with_tool(() => {
+    write_lobby_machine()
     expect run_command("--capacities x --fills fills 1")
       == CommandResult { exit_code: 2, stderr: "refill: x: no such file or folder\n" }
     expect refill("").exit_code == 2
-    write_file("slots", "machine,selection,capacity\nM1,10,5\nM1,10,6\n")
+    write_slots(["M1,10,5,", "M1,10,6,"])
     expect refill("1 3") == CommandResult {
       exit_code: 2,
       stderr: "refill: slots: line 3: selection 10 of M1 is listed twice\n",
@@ -569,6 +617,7 @@ test "a mistake in the operator's own files stops the run" with scenarios {
 
 test "a machine's text can't control the terminal" with scenarios {
   with_tool(() => {
+    write_lobby_machine()
     clear = "\u{1b}[2J"
     write_file("evil", record(clear, "270101*0900", clear, location: clear, dated_by: :id5))
     expect refill("evil").stdout.count("\u{fffd}[2J") == 3
@@ -577,6 +626,7 @@ test "a machine's text can't control the terminal" with scenarios {
 
 test "a reader that goes away ends the tool with 141" with scenarios {
   with_tool(() => {
+    write_lobby_machine()
     process = start_command("{tables} 1 3")
     process.close_output()
     expect process.wait_for_exit(1m) == 141
@@ -585,6 +635,7 @@ test "a reader that goes away ends the tool with 141" with scenarios {
 
 test "a visit adds a Load to each line, and the total and exit code go by it" with scenarios {
   with_tool(() => {
+    write_lobby_machine()
     outcome = refill("--visit 2027-01-05T09:00 1 3")
     expect outcome.exit_code == 0 and outcome.stdout.starts_with("""
       Machine M1 (Lobby)
@@ -602,7 +653,7 @@ test "a visit adds a Load to each line, and the total and exit code go by it" wi
     expect past.stdout.contains("3  unknown  the visit is in the past\nTotal to load: unknown\n")
 
     // Every Load has a number, and no Refill does.
-    write_file("fills", "machine,date\nM1,2027-01-03\n")
+    write_fills(["M1,2027-01-03,"])
     unread = refill("--visit 2027-01-05T09:00 1 3")
     expect unread.exit_code == 0
     expect unread.stdout.contains("about 3  {at_the_fill}\nTotal to load: about 12\n")
@@ -611,7 +662,10 @@ test "a visit adds a Load to each line, and the total and exit code go by it" wi
 
 test "a Load with a number leaves the line's note as it was" with scenarios {
   with_tool(() => {
+    write_slots(["M1,10,20,Cola", "M1,11,8,Chips"])
+    write_fills(["M1,2027-01-01,"])
     write_file("0", record("M1", "261220*0900", "10=500", dated_by: :id5))
+    write_file("1", record("M1", "270101*0900", "10=100**30 11=50**6"))
     write_file("3", record("M1", "270103*0900", "10=109 11=60", location: "Lobby"))
     stdout = refill("--visit 2027-01-05T09:00 0 1 3").stdout
     expect stdout.contains("9  about 18  an older read has a higher count: is the clock right?\n")
@@ -621,7 +675,8 @@ test "a Load with a number leaves the line's note as it was" with scenarios {
 
 test "with no read, fill or latest count, Load is unknown for Sold's reason" with scenarios {
   with_tool(() => {
-    write_cola_tables(4, "M1,2027-01-01,\nM3,2027-01-09,\nM4,2027-01-09,")
+    write_slots(["M1,10,20,Cola", "M2,10,20,Cola", "M3,10,20,Cola", "M4,10,20,Cola"])
+    write_fills(["M1,2027-01-01,", "M3,2027-01-09,", "M4,2027-01-09,"])
     write_reads("a", [record("M2", "270101*0900", "10=1"), record("M2", "270103*0900", "10=5")])
     write_reads("b", [record("M3", "270101*0900", "10=1"), record("M3", "270103*0900", "10=5")])
     write_reads("c", [
@@ -641,10 +696,10 @@ test "with no read, fill or latest count, Load is unknown for Sold's reason" wit
 
 test "the truck adds up each product, after the lists and before the footer" with scenarios {
   with_tool(() => {
-    write_file(
-      "slots",
-      "machine,selection,capacity,product\nM1,10,20,\nM1,11,8,(no product)\nM2,1,5,\"a\n\u{1b}b\"\nM2,2,5,",
-    )
+    write_slots(["M1,10,20,", "M1,11,8,(no product)", "M2,1,5,\"a\n\u{1b}b\"", "M2,2,5,"])
+    write_fills(["M1,2027-01-01,"])
+    write_file("1", record("M1", "270101*0900", "10=100**30 11=50**6"))
+    write_file("3", record("M1", "270103*0900", "10=109**5 11=53**2"))
     expect refill("--visit 2027-01-04 1 3 missing").stdout.ends_with("""
       Total to load: unknown
 
@@ -662,7 +717,8 @@ test "the truck adds up each product, after the lists and before the footer" wit
 
 test "a truck with no lines is unknown, and never zero" with scenarios {
   with_tool(() => {
-    write_file("slots", "machine,selection,capacity\n")
+    write_slots([])
+    write_fills(["M1,2027-01-01,"])
     write_file("blank", record("M1", "270103*0900", "", dated_by: :id5))
     outcome = refill("--visit 2027-01-04 blank")
     expect outcome.exit_code == 1
@@ -674,6 +730,7 @@ test "a truck with no lines is unknown, and never zero" with scenarios {
 
 test "a visit in another form, or an impossible one, stops the run" with scenarios {
   with_tool(() => {
+    write_lobby_machine()
     for given in ["2027-02-30", "2027-01-08T09:00:00", "tomorrow", ""] {
       outcome = refill("--visit={given} 1 3")
       expect outcome.exit_code == 2 and outcome.stdout == "" and outcome.stderr.contains("--visit")
@@ -681,22 +738,13 @@ test "a visit in another form, or an impossible one, stops the run" with scenari
   })
 }
 
-fn write_tables(slot_rows: [Str], fill_rows: [Str]) {
-  write_file("slots", "machine,selection,capacity,product\n{slot_rows.join("\n")}")
-  write_file("fills", "machine,date,time\n{fill_rows.join("\n")}")
-}
-
-fn write_reads(file: Str, reads: [Text]) { write_file(file, reads.join("")) }
-
 test "machines that are only read at their fills get loads, and a truck" with scenarios {
   with_tool(() => {
-    write_tables(
-      [
-        "VM1,10,20,Cola", "VM1,11,12,Pretzels", "VM1,12,8,Gum", "VM2,A1,12,Pretzels",
-        "VM2,A2,10,Cola",
-      ],
-      ["VM1,2027-01-01,09:00", "VM2,2026-12-29,09:00"],
-    )
+    write_slots([
+      "VM1,10,20,Cola", "VM1,11,12,Pretzels", "VM1,12,8,Gum", "VM2,A1,12,Pretzels",
+      "VM2,A2,10,Cola",
+    ])
+    write_fills(["VM1,2027-01-01,09:00", "VM2,2026-12-29,09:00"])
     write_reads("a.dex", [
       record("VM1", "20261218*0900", "10=100 11=50 12=7"),
       record("VM2", "20261222*0900", "A1=10 A2=200"),
@@ -736,10 +784,8 @@ test "machines that are only read at their fills get loads, and a truck" with sc
 
 test "a forecast adds to an exact number or to \"up to\", until the end of a date" with scenarios {
   with_tool(() => {
-    write_tables(
-      ["VM1,10,20,Cola", "VM1,11,6,Pretzels", "VM2,10,20,Cola"],
-      ["VM1,2027-01-01,00:00", "VM2,2027-01-02,12:00"],
-    )
+    write_slots(["VM1,10,20,Cola", "VM1,11,6,Pretzels", "VM2,10,20,Cola"])
+    write_fills(["VM1,2027-01-01,00:00", "VM2,2027-01-02,12:00"])
     write_reads("a.dex", [
       record("VM1", "20270101*0000", "10=100 11=50"),
       record("VM1", "20270105*0000", "10=108**1 11=55**1"),
@@ -776,10 +822,8 @@ test "a forecast adds to an exact number or to \"up to\", until the end of a dat
 
 test "a rate goes back 28 days, and no further than a drop or reads that differ" with scenarios {
   with_tool(() => {
-    write_tables(
-      ["VM1,10,50,Cola", "VM1,11,50,Pretzels", "VM1,12,50,Cola"],
-      ["VM1,2027-01-01,09:00"],
-    )
+    write_slots(["VM1,10,50,Cola", "VM1,11,50,Pretzels", "VM1,12,50,Cola"])
+    write_fills(["VM1,2027-01-01,09:00"])
     write_reads("new.dex", [
       record("VM1", "20270101*0900", "10=156 11=12 12=44"),
       record("VM1", "20261218*0900", "10=145 11=2 12=40"),
@@ -815,10 +859,8 @@ test "a rate goes back 28 days, and no further than a drop or reads that differ"
 
 test "a forecast starts at a fill after the last read, and takes a day of history" with scenarios {
   with_tool(() => {
-    write_tables(
-      ["VM1,10,20,Cola", "VM2,10,20,Cola", "VM3,10,20,Water"],
-      ["VM1,2027-01-04,", "VM2,2027-01-05,00:00", "VM3,2027-01-05,00:00"],
-    )
+    write_slots(["VM1,10,20,Cola", "VM2,10,20,Cola", "VM3,10,20,Water"])
+    write_fills(["VM1,2027-01-04,", "VM2,2027-01-05,00:00", "VM3,2027-01-05,00:00"])
     write_reads("a.dex", [
       record("VM1", "20261221*0900", "10=100"),
       record("VM1", "20261228*0900", "10=114"),
@@ -863,10 +905,10 @@ test "a forecast starts at a fill after the last read, and takes a day of histor
 
 test "the truck counts unknown selections, and lines with no product" with scenarios {
   with_tool(() => {
-    write_tables(
-      ["VM1,9,10,", "VM1,10,20,Cola", "VM1,11,12,Pretzels", "VM2,10,20,Cola", "VM2,11,12,cola"],
-      ["VM1,2027-01-01,09:00", "VM2,2027-01-01,09:00"],
-    )
+    write_slots([
+      "VM1,9,10,", "VM1,10,20,Cola", "VM1,11,12,Pretzels", "VM2,10,20,Cola", "VM2,11,12,cola",
+    ])
+    write_fills(["VM1,2027-01-01,09:00", "VM2,2027-01-01,09:00"])
     write_reads("a.dex", [
       record("VM1", "20270101*0900", "9=5 10=100 11=50"),
       record("VM1", "20270105*0900", "9=6 10=104 11=3"),
@@ -912,13 +954,11 @@ test "the truck counts unknown selections, and lines with no product" with scena
 test "there's no forecast for a visit in the past, or with a clock that was never set"
     with scenarios {
   with_tool(() => {
-    write_tables(
-      ["VM1,10,20,Cola", "VM2,10,20,Cola", "VM3,10,20,Cola", "VM4,10,20,Water"],
-      [
-        "VM1,2027-01-01,09:00", "VM2,2027-01-01,09:00", "VM3,2027-01-05,09:05",
-        "VM4,2027-01-02,09:00",
-      ],
-    )
+    write_slots(["VM1,10,20,Cola", "VM2,10,20,Cola", "VM3,10,20,Cola", "VM4,10,20,Water"])
+    write_fills([
+      "VM1,2027-01-01,09:00", "VM2,2027-01-01,09:00", "VM3,2027-01-05,09:05",
+      "VM4,2027-01-02,09:00",
+    ])
     write_reads("a.dex", [
       record("VM1", "20270101*0900", "10=100"),
       record("VM1", "20270105*0900", "10=104"),
@@ -979,10 +1019,8 @@ fn nine_sold(machine: Str) -> Text {
 
 test "a planned fill that's already in the log doesn't empty the truck" with scenarios {
   with_tool(() => {
-    write_tables(
-      ["A,10,20,Cola", "B,10,20,Gum", "C,10,20,Water"],
-      ["A,2026-12-28,09:00", "A,2027-01-08,09:00", "B,2027-01-08,", "C,2027-01-08,03:00"],
-    )
+    write_slots(["A,10,20,Cola", "B,10,20,Gum", "C,10,20,Water"])
+    write_fills(["A,2026-12-28,09:00", "A,2027-01-08,09:00", "B,2027-01-08,", "C,2027-01-08,03:00"])
     write_reads("a.dex", [nine_sold("A"), nine_sold("B")])
     write_reads("c.dex", [
       record("C", "270107*0300", "10=100"),
@@ -1023,10 +1061,8 @@ test "a planned fill that's already in the log doesn't empty the truck" with sce
 
 test "a visit with no time is on the day of that date's fill, and of no other" with scenarios {
   with_tool(() => {
-    write_tables(
-      ["A,10,20,Cola", "B,10,20,Gum", "C,10,20,Water"],
-      ["A,2027-01-08,09:00", "B,2027-01-07,09:00", "C,2027-01-09,09:00"],
-    )
+    write_slots(["A,10,20,Cola", "B,10,20,Gum", "C,10,20,Water"])
+    write_fills(["A,2027-01-08,09:00", "B,2027-01-07,09:00", "C,2027-01-09,09:00"])
     write_reads("a.dex", [nine_sold("A"), nine_sold("B"), nine_sold("C")])
 
     outcome = refill("--visit 2027-01-08 a.dex")
@@ -1045,13 +1081,11 @@ test "a visit with no time is on the day of that date's fill, and of no other" w
 // backward.
 fn with_three_machines(scene: fn()) {
   with_tool(() => {
-    write_tables(
-      [
-        "VM1,A1,20,Cola", "VM1,A2,12,Pretzels", "VM2,A1,10,Gum", "VM2,A2,10,Cola",
-        "VM3,A1,12,Pretzels", "VM3,A2,10,Cola",
-      ],
-      ["VM1,2027-01-01,09:00", "VM2,2027-01-01,09:00", "VM3,2027-01-01,09:00"],
-    )
+    write_slots([
+      "VM1,A1,20,Cola", "VM1,A2,12,Pretzels", "VM2,A1,10,Gum", "VM2,A2,10,Cola",
+      "VM3,A1,12,Pretzels", "VM3,A2,10,Cola",
+    ])
+    write_fills(["VM1,2027-01-01,09:00", "VM2,2027-01-01,09:00", "VM3,2027-01-01,09:00"])
     write_reads("a.dex", [
       record("VM1", "20270101*0900", "A1=100 A2=50"),
       record("VM2", "20270101*0900", "A1=70 A2=30"),
@@ -1147,7 +1181,8 @@ test "an empty serial number stops the run" with scenarios {
 test "a mistake in another machine's row of a CSV file still stops the run" with scenarios {
   with_three_machines(() => {
     for (capacity, date) in [("ten", "2027-01-01"), ("10", "2027-02-30")] {
-      write_tables(["VM1,A1,20,Cola", "VM2,A1,{capacity},Gum"], ["VM1,2027-01-01,", "VM2,{date},"])
+      write_slots(["VM1,A1,20,Cola", "VM2,A1,{capacity},Gum"])
+      write_fills(["VM1,2027-01-01,", "VM2,{date},"])
       outcome = refill("--machine VM1 a.dex b.dex")
       expect outcome.exit_code == 2 and outcome.stdout == "" and outcome.stderr.contains("line 3")
     }
