@@ -1,42 +1,15 @@
 // These tests run the real main on a simulated machine.
 import time
 import server/scenarios { CommandResult, run_command, start_command, write_file }
+import ./end_to_end/helpers {
+  at_the_fill, exact_list, lobby_list, never_set_message, nine_sold, one_problem, refill, tables,
+  unknown_list, write_fills, write_lobby_machine, write_reads, write_slots,
+}
 import ./machines { Machine, Step, Wait, sum_of_loads }
 import ./samples { dex, record }
 
 // The disk starts empty, so each test writes all that it gives the command.
-fn with_tool(scene: fn()) { scenarios.run(main, autostart: false, () => scene()) }
-
-fn write_slots(rows: [Str]) {
-  write_file("slots", "machine,selection,capacity,product\n{rows.join("\n")}")
-}
-
-fn write_fills(rows: [Str]) { write_file("fills", "machine,date,time\n{rows.join("\n")}") }
-
-fn write_reads(file: Str, records: [Text]) { write_file(file, records.join("")) }
-
-const tables = "--capacities slots --fills fills"
-
-fn refill(files: Str) -> CommandResult { run_command("{tables} {files}") }
-
-// M1 was filled on 1 January, and the files 1, 2 and 3 are its reads on the first three days.
-fn write_lobby_machine() {
-  write_slots(["M1,10,20,Cola", "M1,11,8,Chips"])
-  write_fills(["M1,2027-01-01,"])
-  write_file("1", record("M1", "270101*0900", "10=100**30 11=50**6", location: "Lobby"))
-  write_file("2", record("M1", "270102*0900", "10=104**4 11=51**1", location: "Lobby"))
-  write_file("3", record("M1", "270103*0900", "10=109**5 11=53**2", location: "Lobby"))
-}
-
-const lobby_list = """
-  Machine M1 (Lobby)
-  Filled 2027-01-01, last read 2027-01-03 09:00:00
-  Selection  Product  Capacity  Sold  Refill  Note
-  10         Cola           20     9       9
-  11         Chips           8     3       3
-  Total to load: 12
-
-  """
+pub fn with_tool(scene: fn()) { scenarios.run(main, autostart: false, () => scene()) }
 
 test "missing, repeated and shuffled collections give the same list" with scenarios {
   with_tool(() => {
@@ -266,32 +239,6 @@ test "a refill with nothing to go on needs attention, and is never zero" with sc
   })
 }
 
-// The list of a machine whose one selection is unknown. The times are as the heading gives them.
-fn unknown_list(machine: Str, filled: Str, last_read: Str, note: Str) -> Text {
-  """
-    Machine {machine}
-    Filled {filled}, last read {last_read}
-    Selection  Product  Capacity     Sold   Refill  Note
-    10         Cola           20  unknown  unknown  {note}
-    Total to load: unknown
-
-    """
-}
-
-fn exact_list(machine: Str, filled: Str, last_read: Str, sold: Int) -> Text {
-  """
-    Machine {machine}
-    Filled {filled}, last read {last_read}
-    Selection  Product  Capacity  Sold  Refill  Note
-    10         Cola           20     {sold}       {sold}
-    Total to load: {sold}
-
-    """
-}
-
-const at_the_fill = "the last read was at the fill"
-const one_problem = "The audit files had 1 problem, so some sales may be missing.\n"
-
 test "a machine whose only read is at its fill isn't told to load 0" with scenarios {
   with_tool(() => {
     write_slots(["M1,10,20,Cola"])
@@ -379,10 +326,6 @@ test "when the last read was at the fill, sales that were unknown keep their not
 }
 
 const never_set = "a read's clock was never set"
-
-fn never_set_message(location: Str) -> Text {
-  "refill: {location}: the clock was never set: the read is dated before 2010\n"
-}
 
 test "a new control board's read doesn't pass for an old one" with scenarios {
   with_tool(() => {
@@ -1009,12 +952,6 @@ test "there's no forecast for a visit in the past, or with a clock that was neve
 
       """
   })
-}
-
-// Reads of selection 10 on 28 December and 5 January, with 9 sales between them.
-fn nine_sold(machine: Str) -> Text {
-  record(machine, "261228*0900", "10=100")
-    + record(machine, "270105*0900", "10=109**9", after: "261228*0900")
 }
 
 test "a planned fill that's already in the log doesn't empty the truck" with scenarios {
