@@ -86,7 +86,7 @@ fn report_on(machine: Machine) -> Text {
   }
 
   lists = fleet.refill_lists(
-    capacities.parse("machine,selection,capacity\n{machine.slot_rows()}"),
+    capacities.parse("machine,selection,capacity,product\n{machine.slot_rows()}"),
     fills.parse("machine,date,time\n{machine.fill_rows()}"),
   )
   report.text(lists, 0)

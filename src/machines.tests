@@ -117,8 +117,9 @@ pub fn Machine.records(self) -> List<(Text, Bool)> {
   records
 }
 
+// Neither slot has a product.
 pub fn Machine.slot_rows(self) -> Text {
-  "{@serial},cola,{@capacities[0]}\n{@serial},chips,{@capacities[1]}\n"
+  "{@serial},cola,{@capacities[0]},\n{@serial},chips,{@capacities[1]},\n"
 }
 
 pub fn Machine.fill_rows(self) -> Text {
@@ -298,7 +299,7 @@ fn Machine.counted(self, i: Int, visit_at: Moment) -> Int? {
 }
 
 // What README.md says to load at a visit. It counts up to the expected sales, and doesn't divide.
-pub fn Machine.load(self, i: Int, visit_at: Moment) -> Int? {
+fn Machine.load(self, i: Int, visit_at: Moment) -> Int? {
   counted = try @counted(i, visit_at)
   fill = @last_fill()
   latest = @last_read()
@@ -323,6 +324,10 @@ pub fn Machine.load(self, i: Int, visit_at: Moment) -> Int? {
   min(load, Int(@capacities[i]))
 }
 
+pub fn Machine.loads(self, visit_at: Moment) -> List<Int?> {
+  [@load(0, visit_at), @load(1, visit_at)]
+}
+
 pub fn sum_of_loads(loads: [Int?]) -> Text {
   known = loads.filter_map(load => load)
   if known.is_empty() { return "unknown" }
@@ -337,7 +342,7 @@ pub fn sum_of_loads(loads: [Int?]) -> Text {
 pub fn Machine.check_loads(self, output: Str, visit_at: Moment) {
   lines = output.lines()
   top = lines.find_where(line => line == "Machine {@serial}") else panic("the machine is listed")
-  loads = [@load(0, visit_at), @load(1, visit_at)]
+  loads = @loads(visit_at)
   for i, capacity in @capacities {
     counts = "{@answer(i).text(Int.max_value())} {@answer(i).text(capacity)}"
     cells = "{Selection.all[i].name} {capacity} {counts} {sum_of_loads([loads[i]])} "

@@ -1,11 +1,9 @@
 // These tests run the real main on a simulated machine.
-import time
 import server/scenarios { CommandResult, run_command, start_command, write_file }
 import ./end_to_end/helpers {
   at_the_fill, exact_list, lobby_list, never_set_message, nine_sold, one_problem, refill, tables,
   unknown_list, write_fills, write_lobby_machine, write_reads, write_slots,
 }
-import ./machines { Machine, Step, Wait, sum_of_loads }
 import ./samples { dex, record }
 
 // The disk starts empty, so each test writes all that it gives the command.
@@ -1187,146 +1185,5 @@ test "a damaged record is reported even if it seems to be another machine's" wit
       expect outcome.exit_code == 1 and outcome.stdout == "{vm1_list}\n{one_problem}"
       expect outcome.stderr.starts_with("refill: {file}:2: left out lines 2-")
     }
-  })
-}
-
-type Steps = List<Step> where it.size <= 20
-
-// A machine is filled as it's set up, takes its steps, and is read once more.
-data Life { capacities: [u8; 2], steps: Steps, last_wait: Wait, last_sales: [u8; 2] }
-
-fn Life.machine(self, serial: Str) -> Machine {
-  var machine = Machine(serial, @capacities)
-  machine.apply(:fill(false))
-  for step in @steps {
-    machine.run(step.wait.length, step.sales)
-    machine.apply(step.event)
-  }
-
-  machine.run(@last_wait.length, @last_sales)
-  machine.apply(:read(:kept, :nothing, true))
-  machine
-}
-
-test "the refills match what two machines really sold" (a: Life, b: Life) with scenarios {
-  first = a.machine("M1")
-  second = b.machine("M2")
-  var file = "", locations = List<Text>()
-  for (text, is_damaged) in second.records() + first.records() {
-    // A record begins on the line after its DXS.
-    if is_damaged { locations.push("refill: reads:{file.count("\n") + 2}") }
-    file.add(text)
-  }
-
-  with_tool(() => {
-    write_file("slots", "machine,selection,capacity\n{first.slot_rows()}{second.slot_rows()}")
-    write_file("fills", "machine,date,time\n{second.fill_rows()}{first.fill_rows()}")
-    write_file("reads", file)
-    outcome = refill("reads")
-    first.check(outcome.stdout)
-    second.check(outcome.stdout)
-    expect outcome.stderr.lines().map(line => "{line.cut_text(": left out").0}") == locations
-
-    is_clean = locations.is_empty() and not first.has_unknown() and not second.has_unknown()
-    expect outcome.exit_code == if is_clean { 0 } else { 1 }
-  })
-}
-
-type Hours = Int where -48 <= it <= 240
-
-// The second machine is filled once more, and isn't read then.
-test "the loads and the truck match a plain model" (
-  a: Life,
-  b: Life,
-  last_fill: (Wait, Bool),
-  hours_ahead: Hours,
-) with scenarios {
-  first = a.machine("M1")
-  var second = b.machine("M2")
-  second.run(last_fill.0.length, [1, 1])
-  second.apply(:fill(last_fill.1))
-  visit_at = max(first.now, second.now) + hours_ahead * 1h
-  given = time.format(visit_at)[.."2027-01-08T09:00".size]
-  records = second.records() + first.records()
-  loads = [
-    first.load(0, visit_at),
-    first.load(1, visit_at),
-    second.load(0, visit_at),
-    second.load(1, visit_at),
-  ]
-
-  with_tool(() => {
-    write_file("slots", "machine,selection,capacity\n{first.slot_rows()}{second.slot_rows()}")
-    write_file("fills", "machine,date,time\n{second.fill_rows()}{first.fill_rows()}")
-    write_reads("reads", records.map(((text, _)) => text))
-    outcome = refill("--visit {given} reads")
-    first.check_loads(outcome.stdout, visit_at)
-    second.check_loads(outcome.stdout, visit_at)
-    sum = sum_of_loads(loads)
-    expect outcome.stdout.contains(
-      "\n\nTruck for {given}\n(no product): {sum}\nTotal for the truck: {sum}\n"
-    )
-
-    is_clean = not records.any(((_, is_damaged)) => is_damaged) and not loads.has(none)
-    expect outcome.exit_code == if is_clean { 0 } else { 1 }
-  })
-}
-
-// M3 is in no file.
-type MachineNumber = Int where 1 <= it <= 3
-type Stops = List<MachineNumber> where 1 <= it.size <= 5
-
-test "a route has the whole fleet's lists for its stops, and a truck for just those" (
-  a: Life,
-  b: Life,
-  stops: Stops,
-  has_visit: Bool,
-) with scenarios {
-  both = [a.machine("M1"), b.machine("M2")]
-  visit_at = max(both[0].now, both[1].now) + 48h
-  given = time.format(visit_at)[.."2027-01-08T09:00".size]
-  records = both[1].records() + both[0].records()
-
-  with_tool(() => {
-    write_file("slots", "machine,selection,capacity\n{both[0].slot_rows()}{both[1].slot_rows()}")
-    write_file("fills", "machine,date,time\n{both[1].fill_rows()}{both[0].fill_rows()}")
-    write_reads("reads", records.map(((text, _)) => text))
-    rest = if has_visit { "--visit {given} reads" } else { "reads" }
-    whole = refill(rest)
-    parts = whole.stdout.trim_end().split_text("\n\n").list()
-
-    var expected = List<Text>(), loads = List<Int?>()
-    for place, number in stops {
-      if stops[..place].has(number) { continue }
-      if number == 3 {
-        expected.push("Machine M3\nNo fill recorded, no usable read\nNo selections are known.")
-      } else {
-        expected.push(parts[number - 1])
-        for i in 0..2 { loads.push(both[number - 1].load(i, visit_at)) }
-      }
-    }
-
-    if has_visit {
-      sum = sum_of_loads(loads)
-      cargo = if loads.is_empty() { "" } else { "(no product): {sum}\n" }
-      expected.push("Truck for {given}\n{cargo}Total for the truck: {sum}")
-    }
-
-    // These machines' only problems are failed checksums, which every route hears of.
-    has_damage = records.any(((_, is_damaged)) => is_damaged)
-    if has_damage { expected.push(parts[parts.size - 1]) }
-    has_unknown = stops.has(3)
-      or if has_visit {
-        loads.has(none)
-      } else {
-        stops.any(number => both[number - 1].has_unknown())
-      }
-
-    expect refill("{stops.map(number => "--machine M{number}").join(" ")} {rest}")
-      == CommandResult {
-        exit_code: if has_damage or has_unknown { 1 } else { 0 },
-        stdout: "{expected.join("\n\n")}\n",
-        stderr: whole.stderr,
-      }
   })
 }
