@@ -1,5 +1,5 @@
-// These tests run the real main on a simulated computer, to see how it treats its files and
-// streams. Those in end_to_end/ run it in the same way, with a file for each other subject.
+// These tests run the real main on a simulated computer, to try its files and streams. Those in
+// end_to_end/ run it in the same way, with a file for each other subject.
 import server/scenarios { CommandResult, run_command, start_command, write_file }
 import ./end_to_end/helpers { lobby_list, refill, tables, write_lobby_machine, write_slots }
 import ./samples { dex, record }
@@ -46,7 +46,7 @@ test "a mistake in the operator's own files stops the run" with scenarios {
     expect run_command("--capacities x --fills fills 1")
       == CommandResult { exit_code: 2, stderr: "refill: x: no such file or folder\n" }
     expect refill("").exit_code == 2
-    write_slots(["M1,10,5,", "M1,10,6,"])
+    write_slots(["M1,10,5,", each("M1,10,6,", "M1,10,12,Water")])
     expect refill("1 3") == CommandResult {
       exit_code: 2,
       stderr: "refill: slots: line 3: selection 10 of M1 is listed twice\n",

@@ -237,3 +237,44 @@ test "each copy of a set-back record is located and leaves no number, and no oth
       }
   })
 }
+
+test "a set-back record that leaves a Load is still a problem each time it's given" with scenarios {
+  with_tool(() => {
+    write_slots(["A,10,20,Cola"])
+    write_fills(["A,2027-01-01,09:00"])
+    write_file("a", record("A", "261221*0900", "10=90"))
+    write_file("b", record("A", "261228*0900", "10=97", after: "270101*0900"))
+    expect refill("--visit 2027-01-05T09:00 a b b") == CommandResult {
+      exit_code: 1,
+      stdout: """
+        Machine A
+        Filled 2027-01-01 09:00:00, last read 2026-12-28 09:00:00
+        Selection  Product  Capacity     Sold   Refill     Load  Note
+        10         Cola           20  unknown  unknown  about 4  no read since the fill
+        Total to load: about 4
+
+        Truck for 2027-01-05T09:00
+        Cola: about 4
+        Total for the truck: about 4
+
+        The audit files had 2 problems, so some sales may be missing.
+
+        """,
+      stderr: set_back_message("b:2") + set_back_message("b:2"),
+    }
+  })
+}
+
+test "set-back records are reported last, in the order of the files" with scenarios {
+  with_tool(() => {
+    write_slots(["A,10,20,Cola", "B,10,20,Cola"])
+    write_fills(["A,2027-01-01,", "B,2027-01-01,"])
+    write_file("a", record("A", "261228*0900", "10=97", after: "270101*0900"))
+    write_file("b", record("B", "261228*0900", "10=97", after: "270101*0900"))
+    write_file("before-the-fill", record("A", "261221*0900", "10=90", after: "261222*0900"))
+    write_file("new-board", record("A", "000102*0900", "10=2"))
+    expect refill("b a before-the-fill b new-board").stderr
+      == never_set_message("new-board:2")
+        + ["b:2", "a:2", "b:2"].map(location => set_back_message(location)).join("")
+  })
+}

@@ -1,10 +1,11 @@
 // What a refill list says, and which records count toward it.
 import server/scenarios { CommandResult, write_file }
 import ./helpers {
-  at_the_fill, lobby_list, refill, write_fills, write_lobby_machine, write_reads, write_slots,
+  at_the_fill, exact_list, lobby_list, refill, write_fills, write_lobby_machine, write_reads,
+  write_slots,
 }
 import /src/main { with_tool }
-import /src/samples { record }
+import /src/samples { dex, record }
 
 test "missing, repeated and shuffled collections give the same list" with scenarios {
   with_tool(() => {
@@ -86,5 +87,106 @@ test "a refill with nothing to go on needs attention, and is never zero" with sc
     write_file("first", record("M1", "270101*0900", "10=100"))
     outcome = refill("first second")
     expect outcome.exit_code == 1 and outcome.stdout.contains("Total to load: up to 6\n")
+  })
+}
+
+test "a number that's in doubt has a note, and still exits with 0" with scenarios {
+  with_tool(() => {
+    write_slots(["A,10,8,Cola", "A,11,20,Water"])
+    write_fills(["A,2026-12-28,09:00"])
+    write_reads("a", [
+      record("A", "261221*0900", "10=90 11=500"),
+      record("A", "261228*0900", "10=100 11=3"),
+      record("A", "270105*0900", "10=111 11=9"),
+    ])
+    expect refill("a") == CommandResult {
+      stdout: """
+        Machine A
+        Filled 2026-12-28 09:00:00, last read 2027-01-05 09:00:00
+        Selection  Product  Capacity  Sold  Refill  Note
+        10         Cola            8    11       8  sold more than it holds: is a fill unrecorded?
+        11         Water          20     6       6  an older read has a higher count: is the clock right?
+        Total to load: 14
+
+        """,
+    }
+  })
+}
+
+test "a selection is unknown if the latest reads disagree, or lack its count" with scenarios {
+  with_tool(() => {
+    write_slots(["A,10,20,Cola", "A,11,20,Water", "A,12,20,Gum"])
+    write_fills(["A,2026-12-28,09:00"])
+    write_file("a", record("A", "261228*0900", "10=100 11=50 12=7"))
+    write_file("b", record("A", "270105*0900", "10=109 11=**4 12=9"))
+    write_file("c", record("A", "270105*0900", "10=105 11 12=9"))
+    expect refill("a b c") == CommandResult {
+      exit_code: 1,
+      stdout: """
+        Machine A
+        Filled 2026-12-28 09:00:00, last read 2027-01-05 09:00:00
+        Selection  Product  Capacity     Sold   Refill  Note
+        10         Cola           20  unknown  unknown  two reads with the same time disagree
+        11         Water          20  unknown  unknown  no lifetime count in the latest read
+        12         Gum            20        2        2
+        Total to load: 2, plus 2 unknown selections
+
+        """,
+    }
+  })
+}
+
+test "the capacities order the lists, and a note names each missing input" with scenarios {
+  with_tool(() => {
+    write_slots(["Z,10,20,Cola", "B,1,20,Cola"])
+    write_fills(["Z,2026-12-28,09:00", "B,2026-12-28,09:00", "C,2026-12-28,"])
+    write_reads("a", [
+      record("A", "270105*0900", "10=109"),
+      record("B", "261228*0900", "01=100"),
+      record("B", "270105*0900", "01=104"),
+    ])
+    expect refill("a") == CommandResult {
+      exit_code: 1,
+      stdout: """
+        Machine Z
+        Filled 2026-12-28 09:00:00, no usable read
+        Selection  Product  Capacity     Sold   Refill  Note
+        10         Cola           20  unknown  unknown  no usable read of this machine
+        Total to load: unknown
+
+        Machine B
+        Filled 2026-12-28 09:00:00, last read 2027-01-05 09:00:00
+        Selection  Product  Capacity     Sold   Refill  Note
+        1          Cola           20  unknown  unknown  no lifetime count in the latest read
+        01                                  4  unknown  no capacity given
+        Total to load: unknown
+
+        Machine A
+        No fill recorded, last read 2027-01-05 09:00:00
+        Selection  Product  Capacity     Sold   Refill  Note
+        10                            unknown  unknown  no fill recorded
+        Total to load: unknown
+
+        Machine C
+        Filled 2026-12-28, no usable read
+        No selections are known.
+
+        """,
+    }
+  })
+}
+
+test "a day's timed fill counts, with the latest location and no free vends" with scenarios {
+  with_tool(() => {
+    write_slots(["A,10,20,Cola"])
+    write_fills(["A,2026-12-28,", "A,2026-12-28,14:00"])
+    write_reads("a", [
+      record("A", "261228*0300", "10=96", location: "Lobby", dated_by: :id5),
+      record("A", "261228*1405", "10=100**4", location: "Lobby", dated_by: :id5),
+    ])
+    free_vends = "PA4*5*0*5*0"
+    write_file("b", dex("ID1*A***Gym\nID5*20270105*090030\nPA1*10*150\nPA2*109**9\n{free_vends}"))
+    list = exact_list("A (Gym)", "2026-12-28 14:00:00", "2027-01-05 09:00:30", 9)
+    expect refill("b a b") == CommandResult { stdout: list }
   })
 }

@@ -1,6 +1,6 @@
 // A read at the fill that is lost, or lacks a count, loses no sales.
 import server/scenarios { CommandResult, write_file }
-import ./helpers { refill, write_fills, write_slots }
+import ./helpers { refill, unknown_list, write_fills, write_reads, write_slots }
 import /src/main { with_tool }
 import /src/samples { record }
 
@@ -101,5 +101,41 @@ test "a lost read loses no sales if the record naming it has no selections" with
     outcome = refill("a b c")
     expect outcome.stdout.ends_with("{up_to_nineteen}\nTotal to load: up to 19\n")
     expect outcome.exit_code == 0
+  })
+}
+
+test "with no count to measure from, the note says whether the fill had a read" with scenarios {
+  with_tool(() => {
+    write_slots(["A,10,20,Cola", "B,10,20,Cola"])
+    write_fills(["A,2026-12-28,", "B,2026-12-28,"])
+    write_reads("a", [record("A", "261230*0900", "10=103"), record("A", "270105*0900", "10=109")])
+    write_reads("b", [
+      record("B", "261228*1500", "10=106", after: "261228*0900"),
+      record("B", "270105*0900", "10=109**3", after: "261228*1500"),
+    ])
+    (filled, last_read) = ("2026-12-28", "2027-01-05 09:00:00")
+    first = unknown_list("A", filled, last_read, "no read at or before the fill")
+    second = unknown_list("B", filled, last_read, "the first count at the fill is missing")
+    expect refill("a b") == CommandResult { exit_code: 1, stdout: "{first}\n{second}" }
+  })
+}
+
+test "a count isn't worked back past a later record that lacks it" with scenarios {
+  with_tool(() => {
+    write_slots(["A,10,20,Cola"])
+    write_fills(["A,2026-12-28,09:00"])
+    write_file("a", record("A", "261221*0900", "10=90"))
+    write_file("b", record("A", "270102*0900", "10", after: "261228*0900"))
+    write_file("c", record("A", "270105*0900", "10=109**3", after: "261228*0900"))
+    expect refill("a b c") == CommandResult {
+      stdout: """
+        Machine A
+        Filled 2026-12-28 09:00:00, last read 2027-01-05 09:00:00
+        Selection  Product  Capacity      Sold    Refill  Note
+        10         Cola           20  {up_to_nineteen}
+        Total to load: up to 19
+
+        """,
+    }
   })
 }
