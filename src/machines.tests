@@ -133,6 +133,8 @@ pub fn Machine.fill_rows(self) -> Text {
 
 fn Read.is_here(self) -> Bool { @fate is :kept | :repeated }
 
+fn Machine.reads_here(self) -> List<Read> { @reads.filter(read => read.is_here()) }
+
 fn Machine.last_fill(self) -> Fill {
   @fills.max_by(fill => (time.date(fill.at).day_number(), fill.has_time, fill.at))
     else panic("it has been filled")
@@ -161,7 +163,7 @@ fn Machine.last_read(self) -> Read {
 fn Machine.was_last_read_by_fill(self) -> Bool {
   fill = @last_fill()
   if fill.has_time { return @last_read().at - fill.at <= 15m }
-  here = @reads.filter(read => read.is_here())
+  here = @reads_here()
   first = @reads.first_where(read => {
     fill.is_near(read.at) and (read.is_here() or here.any(next => next.previous == read.at))
   })
@@ -171,57 +173,76 @@ fn Machine.was_last_read_by_fill(self) -> Bool {
 
 type Answer = exactly(Int) | up_to(Int) | unknown
 
-// What README.md says is sold, going only by the records that are here.
-fn Machine.answer(self, i: Int) -> Answer {
-  if @was_last_read_by_fill() { :unknown } else { @answer_from_counts(i) }
+// The earliest read at the fill that's here, or that a record here names. A named one has to rank
+// no worse than the one that's here.
+fn Machine.first_read_at_fill(self) -> Moment? {
+  fill = @last_fill()
+  here_at = fill.read_in(@reads_here())?.at
+  named = @reads_here().filter_map(read => read.previous).filter(at => {
+    fill.is_near(at) and fill.rank(at) <= fill.rank(here_at else at)
+  })
+
+  [here_at, named.min()].filter_map(at => at).min()
+}
+
+// The lifetime count at a missing read, worked back from `first`, the first read with a count from
+// the fill on. `before` is the last with a count before the fill.
+fn Machine.count_worked_back(self, i: Int, before: Read, first: Read) -> Int? {
+  // The record has to name the missing read, and count the sales since.
+  missing_at = try first.previous
+  if first.omits is :count_since_read { return none }
+
+  // That read has to be nearer to the fill than the one before, and no later than the first at it.
+  fill = @last_fill()
+  first_at_fill = @first_read_at_fill()
+  is_by_fill = if first_at_fill is some(at) {
+    missing_at <= at
+  } else {
+    missing_at < fill.at or fill.is_near(missing_at)
+  }
+
+  if missing_at <= before.at or not is_by_fill { return none }
+
+  // A count is never worked back past a record that lacks it.
+  if @reads_here().any(read => (first_at_fill else fill.at) < read.at < first.at) { return none }
+  first.counters[i].lifetime - first.counters[i].since_read
 }
 
 fn Machine.answer_from_counts(self, i: Int) -> Answer {
   fill = @last_fill()
-  here = @reads.filter(read => read.is_here())
-  filled_at = fill.read_in(here)?.at
-  reads = here.filter(read => read.has_count(i))
-  first = reads.first_where(read => read.at >= (filled_at else fill.at)) else return :unknown
-  named = here.filter_map(read => read.previous).filter(at => {
-    fill.is_near(at) and fill.rank(at) <= fill.rank(filled_at else at)
-  })
+  reads = @reads_here().filter(read => read.has_count(i))
 
-  first_at_fill = [filled_at, named.min()].filter_map(at => at).min()
-  is_at_fill = first.at == first_at_fill
+  // There's no number without a count from the fill on.
+  from = fill.read_in(@reads_here())?.at else fill.at
+  first = reads.first_where(read => read.at >= from) else return :unknown
+
+  // Sales are measured from the first read at the fill, or else from the last count before it.
+  is_at_fill = first.at == @first_read_at_fill()
   start = if is_at_fill {
     first
   } else {
     reads.last_where(read => read.at < first.at) else panic("the first read is kept")
   }
 
+  // A count that goes backward anywhere from there on is unknown.
   used = reads.filter(read => read.at >= start.at)
   counts = used.map(read => read.counters[i].lifetime)
   if not counts.is_sorted() { return :unknown }
   latest = counts[counts.size - 1]
-  if is_at_fill {
-    is_steady =
-      used.all(read => not fill.is_near(read.at) or read.counters[i].lifetime == counts[0])
-    return if fill.has_time or is_steady {
-      :exactly(latest - counts[0])
-    } else {
-      :up_to(latest - counts[0])
-    }
+
+  // Without the count at the fill, it's "up to", from the higher of the two counts that stand in.
+  if not is_at_fill {
+    return :up_to(latest - max(counts[0], @count_worked_back(i, start, first) else counts[0]))
   }
 
-  var at_fill = counts[0]
-  if first.omits is :nothing | :cola
-      and first.previous is some(at)
-      and at > start.at
-      and not here.any(read => (first_at_fill else fill.at) < read.at < first.at)
-      and if first_at_fill is some(latest_at) {
-        at <= latest_at
-      } else {
-        at < fill.at or fill.is_near(at)
-      } {
-    at_fill = max(at_fill, first.counters[i].lifetime - first.counters[i].since_read)
-  }
+  // With it, the number is exact, unless the fill has no time and the count changed that day.
+  is_steady = used.all(read => not fill.is_near(read.at) or read.counters[i].lifetime == counts[0])
+  if fill.has_time or is_steady { :exactly(latest - counts[0]) } else { :up_to(latest - counts[0]) }
+}
 
-  :up_to(latest - at_fill)
+// What README.md says is sold, going only by the records that are here.
+fn Machine.answer(self, i: Int) -> Answer {
+  if @was_last_read_by_fill() { :unknown } else { @answer_from_counts(i) }
 }
 
 // Compares an answer with the real sales since the read at the fill, even if its file is gone, or
@@ -261,26 +282,36 @@ fn Answer.text(self, limit: Int) -> Text {
   }
 }
 
-// Checks this machine's rows and total in the program's output.
-pub fn Machine.check(self, output: Str) {
+// Finds this machine's list in the program's output, and checks its rows and its total. `loads` is
+// empty if there's no visit.
+fn Machine.check_list(self, output: Str, total: Str, loads: [Int?] = []) {
   lines = output.lines()
   top = lines.find_where(line => line == "Machine {@serial}") else panic("the machine is listed")
+  for i, capacity in @capacities {
+    answer = @answer(i)
+    var cells =
+      "{Selection.all[i].name} {capacity} {answer.text(Int.max_value())} {answer.text(capacity)} "
+    if not loads.is_empty() { cells.add("{sum_of_loads([loads[i]])} ") }
+    row = "{lines[top + 3 + i].words().list().join(" ")} "
+    expect row.first_bytes(cells.size) == cells
+  }
+
+  expect lines[top + 5] == "Total to load: {total}"
+}
+
+// Checks this machine's list in the output for no visit.
+pub fn Machine.check(self, output: Str) {
   var total = 0, prefix = "", unknown = 0
   for i, capacity in @capacities {
     answer = @answer(i)
     @check_against_real_sales(i, answer)
-    cells =
-      "{Selection.all[i].name} {capacity} {answer.text(Int.max_value())} {answer.text(capacity)} "
-    row = "{lines[top + 3 + i].words().list().join(" ")} "
-    expect row.first_bytes(cells.size) == cells
-
     if answer is :exactly(count) | :up_to(count) { total += min(count, Int(capacity)) }
     if answer is :up_to(_) { prefix = "up to " }
     if answer is :unknown { unknown += 1 }
   }
 
   totals = ["{prefix}{total}", "{prefix}{total}, plus 1 unknown selection", "unknown"]
-  expect lines[top + 5] == "Total to load: {totals[unknown]}"
+  @check_list(output, totals[unknown])
 }
 
 pub fn Machine.has_unknown(self) -> Bool { @answer(0) is :unknown or @answer(1) is :unknown }
@@ -338,17 +369,8 @@ pub fn sum_of_loads(loads: [Int?]) -> Text {
   }
 }
 
-// Checks this machine's rows and total in the output for a visit.
+// Checks this machine's list in the output for a visit.
 pub fn Machine.check_loads(self, output: Str, visit_at: Moment) {
-  lines = output.lines()
-  top = lines.find_where(line => line == "Machine {@serial}") else panic("the machine is listed")
   loads = @loads(visit_at)
-  for i, capacity in @capacities {
-    counts = "{@answer(i).text(Int.max_value())} {@answer(i).text(capacity)}"
-    cells = "{Selection.all[i].name} {capacity} {counts} {sum_of_loads([loads[i]])} "
-    row = "{lines[top + 3 + i].words().list().join(" ")} "
-    expect row.first_bytes(cells.size) == cells
-  }
-
-  expect lines[top + 5] == "Total to load: {sum_of_loads(loads)}"
+  @check_list(output, sum_of_loads(loads), loads)
 }
