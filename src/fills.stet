@@ -2,7 +2,7 @@
 import csv
 import time
 import ./capacities { Name }
-import ./sales { Visit }
+import ./sales { FillWindow }
 
 // A driver reads a machine just before or after filling it, and the two clocks differ a little.
 const leeway = 15m
@@ -82,7 +82,7 @@ fn Fill.span(self, read_times: [Moment]) -> (Moment, Moment) {
 }
 
 // `named_times` are the reads that the machine's records name as their previous.
-pub fn Fill.visit(self, read_times: [Moment], named_times: [Moment]) -> Visit {
+pub fn Fill.window(self, read_times: [Moment], named_times: [Moment]) -> FillWindow {
   // Reads are timed to the second.
   claim if @time is none {
     every read_at: Moment {
@@ -129,7 +129,7 @@ pub fn Fill.visit(self, read_times: [Moment], named_times: [Moment]) -> Visit {
   during = (read_times + named_times).filter(at => from <= at <= to)
   first_by = during.min_by(at => at) else to
   later = read_times.filter(at => at > first_by)
-  Visit { from, first_by, to, next_read_at: later.min_by(at => at) }
+  FillWindow { from, first_by, to, next_read_at: later.min_by(at => at) }
 }
 
 spec fn is_on(at: Moment, date: time.Date) -> Bool {
@@ -157,8 +157,8 @@ pub spec fn same_times(a: [Moment], b: [Moment]) -> Bool {
   (every at in a { b.has(at) }) and (every at in b { a.has(at) })
 }
 
-// Repeating a read, or changing the order of the reads, doesn't move the visit.
-pub proof fn same_times_give_the_same_visit(
+// Repeating a read, or changing the order of the reads, doesn't move the window.
+pub proof fn same_times_give_the_same_window(
   fill: Fill,
   a: [Moment],
   b: [Moment],
@@ -167,10 +167,10 @@ pub proof fn same_times_give_the_same_visit(
 ) {
   require same_times(a, b), same_times(named_by_a, named_by_b)
 
-  claim fill.visit(a, named_by_a) == fill.visit(b, named_by_b)
+  claim fill.window(a, named_by_a) == fill.window(b, named_by_b)
 
   prove fill.span(a) == fill.span(b)
-  prove fill.visit(a, named_by_a).first_by == fill.visit(b, named_by_b).first_by
+  prove fill.window(a, named_by_a).first_by == fill.window(b, named_by_b).first_by
 }
 
 // Nor does it move the 15 minutes after the fill.

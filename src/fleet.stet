@@ -6,7 +6,7 @@ import ./capacities { Slot }
 import ./fills { Fill }
 import ./forecast { Load, Outlook }
 import ./route { Route }
-import ./sales { Amount, Doubt, Reading, Visit }
+import ./sales { Amount, Doubt, Reading, FillWindow }
 
 pub data Line {
   selection: Text,
@@ -185,21 +185,21 @@ fn History.add(edit self, audit: Audit) {
   @selections.extend(audit.selections)
 }
 
-fn History.visit(self, fill: Fill?) -> Visit? {
+fn History.window(self, fill: Fill?) -> FillWindow? {
   claim if result is some(found) {
     found.has_set_back_record == any audit in @audits {
       audit.previous_read_at is some(at) and audit.read_at < at and at >= found.from
     }
   }
 
-  visit = (try fill).visit(@read_times, @previous_read_times)
-  Visit { ..visit, has_set_back_record: @set_back_from.any(at => at >= visit.from) }
+  window = (try fill).window(@read_times, @previous_read_times)
+  FillWindow { ..window, has_set_back_record: @set_back_from.any(at => at >= window.from) }
 }
 
 // The sales come from the selection's own readings, and are unknown if the latest read lacks it.
-spec fn History.has_sold(self, sold: Amount, selection: Str, visit: Visit?) -> Bool {
+spec fn History.has_sold(self, sold: Amount, selection: Str, window: FillWindow?) -> Bool {
   if @last_read_at is none { return sold == :unknown(:never_read) }
-  since = visit else return sold == :unknown(:never_filled)
+  since = window else return sold == :unknown(:never_filled)
   if @readings.get(selection) is some(own) and any reading in own { reading.at == @last_read_at } {
     sold == sales.sold_since(since, own)
   } else {
@@ -207,16 +207,16 @@ spec fn History.has_sold(self, sold: Amount, selection: Str, visit: Visit?) -> B
   }
 }
 
-fn History.sold(self, selection: Str, visit: Visit?) -> Amount {
-  claim @has_sold(result, selection, visit)
+fn History.sold(self, selection: Str, window: FillWindow?) -> Amount {
+  claim @has_sold(result, selection, window)
   claim if result is :unknown(doubt) {
     doubt != :last_read_at_fill
   } else {
-    visit is some(since) and @last_read_at is some(last) and last >= since.from
+    window is some(since) and @last_read_at is some(last) and last >= since.from
   }
 
   last_read_at = @last_read_at else return :unknown(:never_read)
-  since = visit else return :unknown(:never_filled)
+  since = window else return :unknown(:never_filled)
   readings = @readings.get(selection) else return :unknown(:not_counted)
 
   // An older count would pass for an up-to-date one.
@@ -311,14 +311,14 @@ spec fn History.has_line(
   self,
   line: Line,
   slots: Map<Text, Slot>,
-  visit: Visit?,
+  window: FillWindow?,
   doubt: Doubt?,
   fill: Fill?,
   next_visit_at: Moment?,
 ) -> Bool {
   line.capacity == slots.get(line.selection)?.capacity
     and line.product == (slots.get(line.selection)?.product else "")
-    and line.sold == @sold(line.selection, visit).unless(doubt)
+    and line.sold == @sold(line.selection, window).unless(doubt)
     and line.refill == sales.refill(line.sold, line.capacity)
     and line.load
       == next_visit_at.map(at => @load(line.selection, line.sold, line.capacity, fill, at))
@@ -330,16 +330,16 @@ fn History.line(
   self,
   selection: Str,
   slots: Map<Text, Slot>,
-  visit: Visit?,
+  window: FillWindow?,
   doubt: Doubt?,
   fill: Fill?,
   next_visit_at: Moment?,
 ) -> Line {
   claim result.selection == selection
-    and @has_line(result, slots, visit, doubt, fill, next_visit_at)
+    and @has_line(result, slots, window, doubt, fill, next_visit_at)
 
   slot = slots.get(selection)
-  sold = @sold(selection, visit).unless(doubt)
+  sold = @sold(selection, window).unless(doubt)
   capacity = slot?.capacity
   refill = sales.refill(sold, capacity)
   load = next_visit_at.map(at => @load(selection, sold, capacity, fill, at))
@@ -363,12 +363,12 @@ spec fn History.has_list(
   slots: Map<Text, Slot>,
   next_visit_at: Moment?,
 ) -> Bool {
-  visit = @visit(list.fill)
+  window = @window(list.fill)
   list.location == @location
     and list.last_read_at == @last_read_at
     and list.lines.map(line => line.selection) == listed_first(slots.keys(), @selections)
     and every line in list.lines {
-      @has_line(line, slots, visit, @doubt(list.fill), list.fill, next_visit_at)
+      @has_line(line, slots, window, @doubt(list.fill), list.fill, next_visit_at)
     }
 }
 
@@ -383,7 +383,7 @@ fn History.list(
     and result.fill == fill
     and @has_list(result, slots, next_visit_at)
 
-  visit = @visit(fill)
+  window = @window(fill)
   doubt = @doubt(fill)
   selections = listed_first(slots.keys(), @selections)
   RefillList {
@@ -391,13 +391,13 @@ fn History.list(
     location: @location,
     fill,
     last_read_at: @last_read_at,
-    lines: selections.map(selection => @line(selection, slots, visit, doubt, fill, next_visit_at)),
+    lines: selections.map(selection => @line(selection, slots, window, doubt, fill, next_visit_at)),
   }
 }
 
 // The read was taken after the driver had left. With no time for the fill, it takes a later day, or
 // an earlier read on that day, to show it.
-spec fn is_after_the_visit(audit: Audit, fill: Fill, audits: [Audit]) -> Bool {
+spec fn is_after_the_fill(audit: Audit, fill: Fill, audits: [Audit]) -> Bool {
   if fill.time is some(of_day) { return audit.read_at > fill.date.at(of_day) + 15m }
   day = fill.date.start_of_day()
   audit.read_at >= day + 24h or any other in audits {
@@ -410,16 +410,16 @@ spec fn is_after_the_visit(audit: Audit, fill: Fill, audits: [Audit]) -> Bool {
 proof fn a_number_takes_a_later_read(history: History, machine: Str, selection: Str, fill: Fill?) {
   require every audit in history.audits { audit.machine == machine }
 
-  claim if history.sold(selection, history.visit(fill)) is not :unknown(_)
+  claim if history.sold(selection, history.window(fill)) is not :unknown(_)
       and history.doubt(fill) is none {
     fill is some(last)
-      and any audit in history.audits { is_after_the_visit(audit, last, history.audits) }
+      and any audit in history.audits { is_after_the_fill(audit, last, history.audits) }
   }
 
   last_read_at = history.last_read_at else return
-  visit = history.visit(fill) else return
-  if history.sold(selection, visit) is :unknown(_) { return }
-  prove last_read_at >= visit.from
+  window = history.window(fill) else return
+  if history.sold(selection, window) is :unknown(_) { return }
+  prove last_read_at >= window.from
   prove history.known_times().has(last_read_at)
 }
 
@@ -463,19 +463,19 @@ pub spec fn Fleet.is_set_back(self, audit: Audit, last_fills: Map<Text, Fill>) -
   audit.previous_read_at is some(named_at)
     and audit.read_at < named_at
     and @histories.get(audit.machine) is some(history)
-    and history.visit(last_fills.get(audit.machine)) is some(visit)
-    and named_at >= visit.from
+    and history.window(last_fills.get(audit.machine)) is some(window)
+    and named_at >= window.from
 }
 
 // When the latest fill began, for each machine that has been both read and filled.
 pub fn Fleet.fill_starts(self, last_fills: Map<Text, Fill>) -> Map<Text, Moment> {
   claim every machine: Text {
-    result.get(machine) == @histories.get(machine)?.visit(last_fills.get(machine))?.from
+    result.get(machine) == @histories.get(machine)?.window(last_fills.get(machine))?.from
   }
 
   var starts = Map<Text, Moment>()
   for machine, history in @histories {
-    if history.visit(last_fills.get(machine)) is some(visit) { starts[machine] = visit.from }
+    if history.window(last_fills.get(machine)) is some(window) { starts[machine] = window.from }
   }
 
   starts
@@ -511,8 +511,8 @@ pub fn Fleet.refill_lists(
   // No line says to load more than that machine's slot for that selection holds.
   claim every list in result {
     every line in list.lines {
-      if line.refill is :exactly(load) | :at_most(load) {
-        slots.get(list.machine)?.get(line.selection) is some(slot) and 0 <= load <= slot.capacity
+      if line.refill is :exactly(refill) | :at_most(refill) {
+        slots.get(list.machine)?.get(line.selection) is some(slot) and 0 <= refill <= slot.capacity
       }
     }
   }
@@ -521,7 +521,7 @@ pub fn Fleet.refill_lists(
   claim every list in result {
     if list.lines.any(line => line.has_number()) {
       last_fills.get(list.machine) is some(fill) and any audit in @audits {
-        audit.machine == list.machine and is_after_the_visit(audit, fill, @audits)
+        audit.machine == list.machine and is_after_the_fill(audit, fill, @audits)
       }
     }
   }
@@ -599,7 +599,7 @@ fn Fleet.list(
 ) -> RefillList {
   claim if result.lines.any(line => line.has_number()) {
     last_fills.get(machine) is some(fill) and any audit in @audits {
-      audit.machine == machine and is_after_the_visit(audit, fill, @audits)
+      audit.machine == machine and is_after_the_fill(audit, fill, @audits)
     }
   }
 
@@ -617,7 +617,7 @@ fn Fleet.list(
   prove every line in list.lines {
     if line.has_number() {
       list.fill is some(fill)
-        and any audit in history.audits { is_after_the_visit(audit, fill, history.audits) }
+        and any audit in history.audits { is_after_the_fill(audit, fill, history.audits) }
     }
   } by {
     a_number_takes_a_later_read(history, machine, line.selection, list.fill)
@@ -627,8 +627,8 @@ fn Fleet.list(
   prove every audit in history.audits {
     audit.machine == machine
       and @audits.has(audit)
-      and if list.fill is some(fill) and is_after_the_visit(audit, fill, history.audits) {
-        is_after_the_visit(audit, fill, @audits)
+      and if list.fill is some(fill) and is_after_the_fill(audit, fill, history.audits) {
+        is_after_the_fill(audit, fill, @audits)
       } else {
         true
       }

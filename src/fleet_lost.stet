@@ -31,23 +31,23 @@ pub proof fn a_named_lost_read_loses_no_sales(
 
   claim if history.readings.get(selection) is some(own)
       and (every reading in own { history.is_true_to(lost, reading) })
-      and history.sold(selection, history.visit(fill)) is :exactly(sold) | :at_most(sold) {
+      and history.sold(selection, history.window(fill)) is :exactly(sold) | :at_most(sold) {
     every later in own {
       if later.at >= lost.at { sold >= Int(later.lifetime) - Int(lost.lifetime) }
     }
   }
 
   own = history.readings.get(selection) else return
-  visit = history.visit(fill) else return
+  window = history.window(fill) else return
   if any reading in own { not history.is_true_to(lost, reading) } { return }
 
   // A record names the lost read, so no later one is taken for the first at the fill.
-  prove visit.first_by <= lost.at
+  prove window.first_by <= lost.at
 
   // So whichever count the number is measured from, it's no higher than the lost one.
   prove every reading in own {
-    if sales.lower_limit(reading, visit, own) is some(limit) { limit <= Int(lost.lifetime) }
+    if sales.lower_limit(reading, window, own) is some(limit) { limit <= Int(lost.lifetime) }
   }
 
-  sales.a_number_covers_the_sales_above(visit, own, lost.lifetime)
+  sales.a_number_covers_the_sales_above(window, own, lost.lifetime)
 }

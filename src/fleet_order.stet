@@ -27,15 +27,15 @@ proof fn same_audits_give_the_same_line(
   b: History,
   selection: Text,
   slots: Map<Text, Slot>,
-  visit: Visit?,
+  window: FillWindow?,
   doubt: Doubt?,
   fill: Fill?,
   next_visit_at: Moment?,
 ) {
   require same_audits(a.audits, b.audits)
 
-  claim a.line(selection, slots, visit, doubt, fill, next_visit_at)
-    == b.line(selection, slots, visit, doubt, fill, next_visit_at)
+  claim a.line(selection, slots, window, doubt, fill, next_visit_at)
+    == b.line(selection, slots, window, doubt, fill, next_visit_at)
 
   prove a.last_read_at == b.last_read_at
 
@@ -43,15 +43,15 @@ proof fn same_audits_give_the_same_line(
   readings_are_shared(b, a, selection)
   if a.readings.get(selection) is some(left) and b.readings.get(selection) is some(right) {
     prove sales.has_higher_older_count(left) == sales.has_higher_older_count(right)
-    if visit is some(since) { sales.repeats_and_order_are_ignored(since, left, right) }
+    if window is some(since) { sales.repeats_and_order_are_ignored(since, left, right) }
     forecast.repeats_and_order_are_ignored(left, right)
   }
 
   // These steps keep the search short.
   prove a.has_unset_clock == b.has_unset_clock
-  prove a.sold(selection, visit) == b.sold(selection, visit)
+  prove a.sold(selection, window) == b.sold(selection, window)
   if next_visit_at is some(at) {
-    sold = a.sold(selection, visit).unless(doubt)
+    sold = a.sold(selection, window).unless(doubt)
     capacity = slots.get(selection)?.capacity
     prove a.load(selection, sold, capacity, fill, at) == b.load(selection, sold, capacity, fill, at)
   }
@@ -85,21 +85,21 @@ proof fn same_audits_give_the_same_list(
   prove a.location == b.location
 
   if fill is some(last) {
-    fills.same_times_give_the_same_visit(
+    fills.same_times_give_the_same_window(
       last, a.read_times, b.read_times, a.previous_read_times, b.previous_read_times,
     )
   }
 
   same_names_are_listed_alike(slots.keys(), a.selections, b.selections)
-  visit = a.visit(fill)
-  prove visit == b.visit(fill)
+  window = a.window(fill)
+  prove window == b.window(fill)
   doubt = a.doubt(fill)
   same_audits_give_the_same_doubt(a, b, fill)
   prove every selection in listed_first(slots.keys(), a.selections) {
-    a.line(selection, slots, visit, doubt, fill, next_visit_at)
-      == b.line(selection, slots, visit, doubt, fill, next_visit_at)
+    a.line(selection, slots, window, doubt, fill, next_visit_at)
+      == b.line(selection, slots, window, doubt, fill, next_visit_at)
   } by {
-    same_audits_give_the_same_line(a, b, selection, slots, visit, doubt, fill, next_visit_at)
+    same_audits_give_the_same_line(a, b, selection, slots, window, doubt, fill, next_visit_at)
   }
 }
 

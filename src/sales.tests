@@ -1,14 +1,16 @@
 fn hour(n: Int) -> Moment { Moment.from_seconds(n * 3600) }
 
-fn visit() -> Visit { Visit { from: hour(10), first_by: hour(12), to: hour(12) } }
+fn window() -> FillWindow {
+  FillWindow { from: hour(10), first_by: hour(12), to: hour(12) }
+}
 
-// A record names a read at the start of the visit.
-fn read_from_ten() -> Visit { Visit { ..visit(), first_by: hour(10) } }
+// A record names a read at the start of the window.
+fn read_from_ten() -> FillWindow { FillWindow { ..window(), first_by: hour(10) } }
 
 // Each read is an hour and a lifetime count.
 fn sold(reads: [(Int, Int)]) -> Amount {
   readings = reads.map(((at, count)) => Reading { at: hour(at), lifetime: Lifetime(count) })
-  sold_since(visit(), readings)
+  sold_since(window(), readings)
 }
 
 test "sales run from the read at the fill to the latest" {
@@ -55,8 +57,8 @@ fn after(previous: Int, at: Int, lifetime: Int, since_read: Int) -> Reading {
 }
 
 test "if the file from the fill is missing, the next read recovers its count" {
-  expect sold_since(visit(), [after(11, 20, 104, 4)]) == :at_most(4)
-  expect sold_since(visit(), [after(0, 5, 90, 7), after(11, 20, 104, 4), after(25, 30, 109, 1)])
+  expect sold_since(window(), [after(11, 20, 104, 4)]) == :at_most(4)
+  expect sold_since(window(), [after(0, 5, 90, 7), after(11, 20, 104, 4), after(25, 30, 109, 1)])
     == :at_most(9)
 }
 
@@ -75,38 +77,38 @@ test "if the missing first read's count can't be worked back, it takes a read be
 }
 
 test "a read at the fill is the first unless it names an earlier one there" {
-  expect sold_since(visit(), [after(each(9, 11, 12), 11, 106, 6), after(11, 30, 109, 3)])
+  expect sold_since(window(), [after(each(9, 11, 12), 11, 106, 6), after(11, 30, 109, 3)])
     == :exactly(3)
 }
 
 test "a count since the last read that wasn't reset doesn't add to the limit" {
-  expect sold_since(visit(), [after(0, 5, 90, 7), after(11, 20, 104, 21)]) == :at_most(14)
+  expect sold_since(window(), [after(0, 5, 90, 7), after(11, 20, 104, 21)]) == :at_most(14)
 }
 
 test "the count since the last read isn't used if it could leave out sales" {
   // The previous read was after the fill.
-  expect sold_since(visit(), [after(13, 20, 104, 1)]) == :unknown(:no_read_by_fill)
+  expect sold_since(window(), [after(13, 20, 104, 1)]) == :unknown(:no_read_by_fill)
 
   // The previous read is here, and the count was reset by hand since.
-  expect sold_since(visit(), [after(0, 5, 90, 7), after(5, 20, 104, 1)]) == :at_most(14)
-  expect sold_since(visit(), [after(0, 10, 100, 7), after(11, 20, 104, 1)]) == :exactly(4)
+  expect sold_since(window(), [after(0, 5, 90, 7), after(5, 20, 104, 1)]) == :at_most(14)
+  expect sold_since(window(), [after(0, 10, 100, 7), after(11, 20, 104, 1)]) == :exactly(4)
 
   // The machine doesn't update the time of its previous read.
-  expect sold_since(visit(), [after(11, 20, 104, 4), after(11, 30, 109, 5)]) == :at_most(9)
+  expect sold_since(window(), [after(11, 20, 104, 4), after(11, 30, 109, 5)]) == :at_most(9)
 
   // It's more than the machine has ever sold.
-  expect sold_since(visit(), [after(11, 20, 3, 4)]) == :unknown(:no_read_by_fill)
+  expect sold_since(window(), [after(11, 20, 3, 4)]) == :unknown(:no_read_by_fill)
 }
 
 test "a later read isn't worked back past one that's here" {
   // Both name the read at the fill, but the second only counts the sales since the first.
   reads = [Reading { ..after(11, 20, 102, 2), since_read: none }, after(11, 30, 109, 1)]
-  expect sold_since(visit(), reads) == :unknown(:no_read_by_fill)
-  expect sold_since(visit(), reads + [after(0, 5, 90, 7)]) == :at_most(19)
+  expect sold_since(window(), reads) == :unknown(:no_read_by_fill)
+  expect sold_since(window(), reads + [after(0, 5, 90, 7)]) == :at_most(19)
 }
 
 test "a set-back record leaves no number, and outranks only a missing count at the fill" {
-  set_back = Visit { ..visit(), has_set_back_record: true }
+  set_back = FillWindow { ..window(), has_set_back_record: true }
   reads = [after(0, 10, 100, 7), after(10, 30, 109, 9)]
   record = each(after(30, 20, 104, 0), after(30, 29, 109, 0), after(each(10, 30, 40), 9, 2, 2))
   expect sold_since(set_back, reads + [record]) == :unknown(:clock_set_back)
@@ -118,7 +120,7 @@ test "a set-back record leaves no number, and outranks only a missing count at t
 }
 
 test "a clock that was set back before the fill does no harm" {
-  expect sold_since(visit(), [after(9, 5, 90, 7), after(0, 10, 100, 7), after(10, 30, 109, 9)])
+  expect sold_since(window(), [after(9, 5, 90, 7), after(0, 10, 100, 7), after(10, 30, 109, 9)])
     == :exactly(9)
 }
 
