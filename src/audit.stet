@@ -34,10 +34,13 @@ pub fn Audit.is_clock_unset(self) -> Bool {
   @read_at < earliest_real_time
 }
 
-// The time of the read that this one names as its previous, if that's later than its own.
-pub fn Audit.set_back_from(self) -> Moment? {
+// A record is misdated if it's dated earlier than `named_at`, the read that it names as its
+// previous. Whether that makes it set back depends on its machine's latest fill.
+pub data Misdating { machine: Text, named_at: Moment }
+
+pub fn Audit.misdating(self) -> Misdating? {
   named_at = try @previous_read_at
-  if named_at > @read_at { named_at } else { none }
+  if named_at > @read_at { Misdating { machine: @machine, named_at } } else { none }
 }
 
 pub table Problem | message: Str {

@@ -1,7 +1,7 @@
 // Gathers the reads of every machine, and makes a refill list for each.
 part fleet_lost, fleet_order, fleet_route, fleet_visit
 
-import ./audit { Audit, Count, Counts }
+import ./audit { Audit, Count, Counts, Misdating }
 import ./capacities { Slot }
 import ./fills { Fill }
 import ./forecast { Load, Outlook }
@@ -62,7 +62,7 @@ type History {
   audits: ProofOnly<List<Audit>> = proof_only([]),
   read_times: List<Moment> = [],
   previous_read_times: List<Moment> = [],
-  set_back_from: List<Moment> = [],
+  misdatings: List<Misdating> = [],
   has_unset_clock: Bool = false,
   readings: Map<Text, List<Reading>> = Map(),
   last_read_at: Moment? = none,
@@ -89,12 +89,12 @@ type History {
     if audit.previous_read_at is some(at) { @previous_read_times.has(at) }
   }
 
-  // It also has those that are later than the read that names them.
-  claim every at in @set_back_from {
-    any audit in @audits { audit.set_back_from() == at }
+  // It has each misdated record, and no other.
+  claim every misdating in @misdatings {
+    any audit in @audits { audit.misdating() == misdating }
   }
   claim every audit in @audits {
-    if audit.set_back_from() is some(at) { @set_back_from.has(at) }
+    if audit.misdating() is some(misdating) { @misdatings.has(misdating) }
   }
 
   // One read from before 2010 is enough, wherever it comes among the others.
@@ -150,7 +150,7 @@ fn History.add(edit self, audit: Audit) {
   @audits = proof_only(@audits + [audit])
   @read_times.push(audit.read_at)
   if audit.previous_read_at is some(at) { @previous_read_times.push(at) }
-  if audit.set_back_from() is some(at) { @set_back_from.push(at) }
+  if audit.misdating() is some(misdating) { @misdatings.push(misdating) }
   if audit.is_clock_unset() { @has_unset_clock = true }
   for done, counts in audit.counts {
     invariant every selection, own in @readings {
@@ -186,14 +186,28 @@ fn History.add(edit self, audit: Audit) {
 }
 
 fn History.window(self, fill: Fill?) -> FillWindow? {
-  claim if result is some(found) {
-    found.has_set_back_record == any audit in @audits {
-      audit.previous_read_at is some(at) and audit.read_at < at and at >= found.from
-    }
+  (try fill).window(@read_times, @previous_read_times)
+}
+
+// It's dated earlier than the read that it names as its previous, and that read is from the fill
+// on.
+spec fn History.is_set_back(self, audit: Audit, fill: Fill?) -> Bool {
+  audit.previous_read_at is some(named_at)
+    and audit.read_at < named_at
+    and @window(fill) is some(window)
+    and named_at >= window.from
+}
+
+// The misdated records that are set back. Both the lists and the messages go by this.
+fn History.set_back(self, fill: Fill?) -> List<Misdating> {
+  claim every misdating in result { @misdatings.has(misdating) }
+  claim every audit in @audits {
+    @is_set_back(audit, fill) == (audit.misdating() is some(misdating) and result.has(misdating))
   }
 
-  window = (try fill).window(@read_times, @previous_read_times)
-  FillWindow { ..window, has_set_back_record: @set_back_from.any(at => at >= window.from) }
+  if @misdatings.is_empty() { return [] }  // Few machines have any, so this saves finding a window.
+  window = @window(fill) else return []
+  @misdatings.filter(misdating => misdating.named_at >= window.from)
 }
 
 // The sales come from the selection's own readings, and are unknown if the latest read lacks it.
@@ -239,10 +253,12 @@ spec fn History.has_no_later_read(self, fill: Fill?) -> Bool {
     and every audit in @audits { last.is_too_soon(audit.read_at, @known_times()) }
 }
 
-// Why none of this machine's counts can give a number, if there's such a reason.
+// The first reason why none of this machine's counts can give a number, if there's any.
 fn History.doubt(self, fill: Fill?) -> Doubt? {
   claim result
-    == if @audits.any(audit => audit.is_before_2010()) {
+    == if @audits.any(audit => @is_set_back(audit, fill)) {
+      some(Doubt.clock_set_back)
+    } else if @audits.any(audit => audit.is_before_2010()) {
       some(Doubt.clock_never_set)
     } else if @has_no_later_read(fill) {
       some(Doubt.last_read_at_fill)
@@ -250,6 +266,7 @@ fn History.doubt(self, fill: Fill?) -> Doubt? {
       none
     }
 
+  if not @set_back(fill).is_empty() { return :clock_set_back }
   if @has_unset_clock { return :clock_never_set }
   if (try fill).is_too_soon(try @last_read_at, @known_times()) { :last_read_at_fill } else { none }
 }
@@ -457,28 +474,21 @@ fn Fleet.machines_on(
   if route.stops.is_empty() { @machines(slots, last_fills) } else { route.machines() }
 }
 
-// It's dated earlier than the read that it names as its previous, and that read is from its
-// machine's latest fill on.
+// A record is judged by its own machine's reads and latest fill.
 pub spec fn Fleet.is_set_back(self, audit: Audit, last_fills: Map<Text, Fill>) -> Bool {
-  audit.previous_read_at is some(named_at)
-    and audit.read_at < named_at
-    and @histories.get(audit.machine) is some(history)
-    and history.window(last_fills.get(audit.machine)) is some(window)
-    and named_at >= window.from
+  @histories.get(audit.machine) is some(history)
+    and history.is_set_back(audit, last_fills.get(audit.machine))
 }
 
-// When the latest fill began, for each machine that has been both read and filled.
-pub fn Fleet.fill_starts(self, last_fills: Map<Text, Fill>) -> Map<Text, Moment> {
-  claim every machine: Text {
-    result.get(machine) == @histories.get(machine)?.window(last_fills.get(machine))?.from
+pub fn Fleet.set_back(self, last_fills: Map<Text, Fill>) -> Set<Misdating> {
+  claim every audit in @audits {
+    @is_set_back(audit, last_fills)
+      == (audit.misdating() is some(misdating) and result.has(misdating))
   }
 
-  var starts = Map<Text, Moment>()
-  for machine, history in @histories {
-    if history.window(last_fills.get(machine)) is some(window) { starts[machine] = window.from }
-  }
-
-  starts
+  var found = Set<Misdating>()
+  for machine, history in @histories { found.extend(history.set_back(last_fills.get(machine))) }
+  found
 }
 
 pub fn Fleet.refill_lists(

@@ -164,7 +164,7 @@ fn add_pieces(
         if route.skips(read.machine) { continue }
         if read.is_clock_unset() {
           problems.push(located(file_name, record.line, clock_never_set))
-        } else if read.set_back_from() is not none {
+        } else if read.misdating() is not none {
           misdated.push(Misdated { file_name, line: record.line, read })
         }
       }
@@ -191,6 +191,8 @@ fn set_back_problems(
   last_fills: Map<Text, Fill>,
   misdated: [Misdated],
 ) -> List<Text> {
+  proved require every record in misdated { machines.audits.has(record.read) }
+
   // There's one problem for each set-back record, and none for any other.
   claim result.size == misdated.count(record => machines.is_set_back(record.read, last_fills))
   claim every record in misdated {
@@ -199,13 +201,10 @@ fn set_back_problems(
     }
   }
 
-  fill_starts = machines.fill_starts(last_fills)
-  set_back = misdated.filter(record => {
-    from = fill_starts.get(record.read.machine) else return false
-    record.read.set_back_from() is some(named_at) and named_at >= from
-  })
-
-  set_back.map(record => located(record.file_name, record.line, clock_set_back))
+  set_back = machines.set_back(last_fills)
+  misdated
+    .filter(record => record.read.misdating() is some(misdating) and set_back.has(misdating))
+    .map(record => located(record.file_name, record.line, clock_set_back))
 }
 
 fn complain(message: Str) {

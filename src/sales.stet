@@ -21,7 +21,6 @@ pub data FillWindow {
   first_by: Moment,  // The first read at the fill was no later than this.
   to: Moment,
   next_read_at: Moment? = none,  // This is the earliest read that's here after `first_by`.
-  has_set_back_record: Bool = false,
 } where from <= first_by <= to
 
 pub table Doubt      | message: Str {
@@ -321,7 +320,7 @@ pub fn sold_since(window: FillWindow, readings: [Reading]) -> Amount {
           :exactly(sold) => sold == Int(last.lifetime) - Int(first.lifetime)
           :at_most(sold) => sold >= Int(last.lifetime) - Int(first.lifetime)
           :unknown(:first_read_missing) => not has_first_read(window, readings)
-          :unknown(doubt) => doubt is :went_backward | :reads_disagree | :clock_set_back
+          :unknown(doubt) => doubt is :went_backward | :reads_disagree
         }
       }
     }
@@ -335,11 +334,6 @@ pub fn sold_since(window: FillWindow, readings: [Reading]) -> Amount {
         if window.from <= a.at <= b.at { sold >= Int(b.lifetime) - Int(a.lifetime) }
       }
     }
-  }
-
-  // The dates can't put the reads in order if the clock was set back.
-  claim if window.has_set_back_record {
-    result is :unknown(:no_read_since_fill | :went_backward | :reads_disagree | :clock_set_back)
   }
 
   // Only the first read at the fill makes the number exact.
@@ -392,7 +386,6 @@ pub fn sold_since(window: FillWindow, readings: [Reading]) -> Amount {
           matters(a, window, readings) and a.at == b.at and a.lifetime != b.lifetime
         }
       }
-      :clock_set_back => window.has_set_back_record
       :no_read_since_fill => every reading in readings { reading.at < window.from }
       :no_read_by_fill | :first_read_missing => not has_first_read(window, readings)
         and (doubt == :no_read_by_fill) == (every reading in readings { reading.at > window.to })
@@ -423,7 +416,6 @@ pub fn sold_since(window: FillWindow, readings: [Reading]) -> Amount {
   start = start_time(window, readings)
   relevant = readings_from(start else window.from, readings)
   if doubt_about(relevant) is some(doubt) { return :unknown(doubt) }
-  if window.has_set_back_record { return :unknown(:clock_set_back) }
   proof worked_back_count_is_the_lowest(window, readings, start, relevant)
   measure(window, start, relevant)
 }
@@ -441,13 +433,26 @@ pub fn has_higher_older_count(readings: [Reading]) -> Bool {
   readings.any(reading => reading.lifetime > latest.lifetime)
 }
 
-// A doubt about the whole machine takes away a number, and leaves any other doubt as it is.
+// A doubt about the whole machine takes away a number, and leaves a selection's own doubt as it is.
+// The exception is that a set-back clock replaces a missing count at the fill, since the dates then
+// can't show which read was at the fill.
 pub fn Amount.unless(self, doubt: Doubt?) -> Amount {
-  claim if self is :unknown(_) or doubt is none { result == self }
+  claim if doubt == :clock_set_back and self is :unknown(:no_read_by_fill | :first_read_missing) {
+    result == :unknown(:clock_set_back)
+  } else if self is :unknown(_) or doubt is none {
+    result == self
+  }
+
   claim if result != self { result is :unknown(reason) and reason == doubt }
   claim if doubt is not none { result is :unknown(_) }
 
-  if self is not :unknown(_) and doubt is some(reason) { :unknown(reason) } else { self }
+  reason = doubt else return self
+  match self {
+    :exactly(_) | :at_most(_) => :unknown(reason)
+    :unknown(:no_read_by_fill | :first_read_missing) if reason is :clock_set_back =>
+      :unknown(reason)
+    :unknown(_) => self
+  }
 }
 
 // A slot can seem to sell more than it holds, if a fill wasn't recorded.
@@ -552,9 +557,8 @@ pub proof fn a_lost_read_loses_no_sales(
     every later in readings { sold >= Int(later.lifetime) - Int(lost.lifetime) }
   }
 
-  // Unless the clock was set back, it's unknown only if the machine had an earlier read at the
-  // fill, or another before `next`.
-  claim if sold_since(window, readings) is :unknown(doubt) and doubt != :clock_set_back {
+  // It's unknown only if the machine had an earlier read at the fill, or another before `next`.
+  claim if sold_since(window, readings) is :unknown(doubt) {
     window.first_by < lost.at or (window.next_read_at is some(at) and at < next.at)
   }
 

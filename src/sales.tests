@@ -107,16 +107,19 @@ test "a later read isn't worked back past one that's here" {
   expect sold_since(window(), reads + [after(0, 5, 90, 7)]) == :at_most(19)
 }
 
-test "a set-back record leaves no number, and outranks only a missing count at the fill" {
-  set_back = FillWindow { ..window(), has_set_back_record: true }
+fn sold_if_set_back(readings: [Reading]) -> Amount {
+  sold_since(window(), readings).unless(:clock_set_back)
+}
+
+test "a set-back clock leaves no number, and outranks only a missing count at the fill" {
   reads = [after(0, 10, 100, 7), after(10, 30, 109, 9)]
   record = each(after(30, 20, 104, 0), after(30, 29, 109, 0), after(each(10, 30, 40), 9, 2, 2))
-  expect sold_since(set_back, reads + [record]) == :unknown(:clock_set_back)
-  expect sold_since(set_back, [after(30, 20, 104, 0)]) == :unknown(:clock_set_back)
+  expect sold_if_set_back(reads + [record]) == :unknown(:clock_set_back)
+  expect sold_if_set_back([after(30, 20, 104, 0)]) == :unknown(:clock_set_back)
 
-  expect sold_since(set_back, [after(30, 9, 2, 2)]) == :unknown(:no_read_since_fill)
-  expect sold_since(set_back, reads + [after(30, 20, 115, 6)]) == :unknown(:went_backward)
-  expect sold_since(set_back, reads + [after(40, 30, 115, 6)]) == :unknown(:reads_disagree)
+  expect sold_if_set_back([after(30, 9, 2, 2)]) == :unknown(:no_read_since_fill)
+  expect sold_if_set_back(reads + [after(30, 20, 115, 6)]) == :unknown(:went_backward)
+  expect sold_if_set_back(reads + [after(40, 30, 115, 6)]) == :unknown(:reads_disagree)
 }
 
 test "a clock that was set back before the fill does no harm" {
