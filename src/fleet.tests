@@ -77,6 +77,25 @@ test "a read at the fill counts even if the record that names it has no selectio
     == ["M1 A unknown(last_read_at_fill)"]
 }
 
+test "a read at the fill is the first unless it names an earlier one there" {
+  (named_at, expected) = each(
+    ("2026-12-31 23:59:00", "exactly(3)"),
+    ("2027-01-01 08:59:00", "unknown(first_read_missing)"),
+    ("2027-01-01 09:00:00", "exactly(3)"),
+  )
+  at_fill = Audit { ..read_on("M1", 1, [("A", 106)]), previous_read_at: moment(named_at) }
+  audits = [at_fill, read_on("M1", 5, [("A", 109)])]
+  expect refills(lists_for(audits, "M1,A,9", "M1,2027-01-01")) == ["M1 A {expected}"]
+}
+
+test "a misdated record does no harm unless it names a read from the fill on" {
+  (named_at, expected) =
+    each(("2027-01-01 23:59:00", "exactly(9)"), ("2027-01-02 00:00:00", "unknown(clock_set_back)"))
+  misdated = Audit { ..read_on("M1", 1, [("A", 90)]), previous_read_at: moment(named_at) }
+  audits = [misdated, read_on("M1", 2, [("A", 100)]), read_on("M1", 5, [("A", 109)])]
+  expect refills(lists_for(audits, "M1,A,9", "M1,2027-01-02")) == ["M1 A {expected}"]
+}
+
 fn report_on(machine: Machine) -> Text {
   var fleet = Fleet.new()
   for (file, _) in machine.records() {

@@ -76,7 +76,7 @@ test "if the missing first read's count can't be worked back, it takes a read be
   expect sold_since(read_from_ten(), [second]) == :unknown(:first_read_missing)
 }
 
-test "a read at the fill is the first unless it names an earlier one there" {
+test "the window's first read gives an exact number, whichever read it names" {
   expect sold_since(window(), [after(each(9, 11, 12), 11, 106, 6), after(11, 30, 109, 3)])
     == :exactly(3)
 }
@@ -122,7 +122,7 @@ test "a set-back clock leaves no number, and outranks only a missing count at th
   expect sold_if_set_back(reads + [after(40, 30, 115, 6)]) == :unknown(:reads_disagree)
 }
 
-test "a clock that was set back before the fill does no harm" {
+test "a read before the one at the fill is ignored, even if it names a later read" {
   expect sold_since(window(), [after(9, 5, 90, 7), after(0, 10, 100, 7), after(10, 30, 109, 9)])
     == :exactly(9)
 }
