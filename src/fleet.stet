@@ -324,42 +324,33 @@ fn listed_first(listed: [Text], others: Set<Text>) -> List<Text> {
   names.keys()
 }
 
-spec fn History.has_line(
-  self,
-  line: Line,
-  slots: Map<Text, Slot>,
-  window: FillWindow?,
-  doubt: Doubt?,
-  fill: Fill?,
-  next_visit_at: Moment?,
-) -> Bool {
+// What all the lines of one machine's list go by, so that it's only worked out once.
+data Basis { fill: Fill?, window: FillWindow?, doubt: Doubt?, next_visit_at: Moment? }
+
+fn History.basis(self, fill: Fill?, next_visit_at: Moment?) -> Basis {
+  Basis { fill, window: @window(fill), doubt: @doubt(fill), next_visit_at }
+}
+
+spec fn History.has_line(self, line: Line, slots: Map<Text, Slot>, basis: Basis) -> Bool {
   line.capacity == slots.get(line.selection)?.capacity
     and line.product == (slots.get(line.selection)?.product else "")
-    and line.sold == @sold(line.selection, window).unless(doubt)
+    and line.sold == @sold(line.selection, basis.window).unless(basis.doubt)
     and line.refill == sales.refill(line.sold, line.capacity)
-    and line.load
-      == next_visit_at.map(at => @load(line.selection, line.sold, line.capacity, fill, at))
+    and line.load == basis.next_visit_at.map(
+      at => @load(line.selection, line.sold, line.capacity, basis.fill, at)
+    )
     and line.has_higher_older_count
       == (@readings.get(line.selection) is some(own) and sales.has_higher_older_count(own))
 }
 
-fn History.line(
-  self,
-  selection: Str,
-  slots: Map<Text, Slot>,
-  window: FillWindow?,
-  doubt: Doubt?,
-  fill: Fill?,
-  next_visit_at: Moment?,
-) -> Line {
-  claim result.selection == selection
-    and @has_line(result, slots, window, doubt, fill, next_visit_at)
+fn History.line(self, selection: Str, slots: Map<Text, Slot>, basis: Basis) -> Line {
+  claim result.selection == selection and @has_line(result, slots, basis)
 
   slot = slots.get(selection)
-  sold = @sold(selection, window).unless(doubt)
+  sold = @sold(selection, basis.window).unless(basis.doubt)
   capacity = slot?.capacity
   refill = sales.refill(sold, capacity)
-  load = next_visit_at.map(at => @load(selection, sold, capacity, fill, at))
+  load = basis.next_visit_at.map(at => @load(selection, sold, capacity, basis.fill, at))
   has_higher_older_count =
     @readings.get(selection) is some(readings) and sales.has_higher_older_count(readings)
   Line {
@@ -380,13 +371,12 @@ spec fn History.has_list(
   slots: Map<Text, Slot>,
   next_visit_at: Moment?,
 ) -> Bool {
-  window = @window(list.fill)
+  fill = list.fill
+  basis = Basis { fill, window: @window(fill), doubt: @doubt(fill), next_visit_at }
   list.location == @location
     and list.last_read_at == @last_read_at
     and list.lines.map(line => line.selection) == listed_first(slots.keys(), @selections)
-    and every line in list.lines {
-      @has_line(line, slots, window, @doubt(list.fill), list.fill, next_visit_at)
-    }
+    and every line in list.lines { @has_line(line, slots, basis) }
 }
 
 fn History.list(
@@ -400,15 +390,14 @@ fn History.list(
     and result.fill == fill
     and @has_list(result, slots, next_visit_at)
 
-  window = @window(fill)
-  doubt = @doubt(fill)
+  basis = @basis(fill, next_visit_at)
   selections = listed_first(slots.keys(), @selections)
   RefillList {
     machine,
     location: @location,
     fill,
     last_read_at: @last_read_at,
-    lines: selections.map(selection => @line(selection, slots, window, doubt, fill, next_visit_at)),
+    lines: selections.map(selection => @line(selection, slots, basis)),
   }
 }
 

@@ -27,15 +27,11 @@ proof fn same_audits_give_the_same_line(
   b: History,
   selection: Text,
   slots: Map<Text, Slot>,
-  window: FillWindow?,
-  doubt: Doubt?,
-  fill: Fill?,
-  next_visit_at: Moment?,
+  basis: Basis,
 ) {
   require same_audits(a.audits, b.audits)
 
-  claim a.line(selection, slots, window, doubt, fill, next_visit_at)
-    == b.line(selection, slots, window, doubt, fill, next_visit_at)
+  claim a.line(selection, slots, basis) == b.line(selection, slots, basis)
 
   prove a.last_read_at == b.last_read_at
 
@@ -43,30 +39,42 @@ proof fn same_audits_give_the_same_line(
   readings_are_shared(b, a, selection)
   if a.readings.get(selection) is some(left) and b.readings.get(selection) is some(right) {
     prove sales.has_higher_older_count(left) == sales.has_higher_older_count(right)
-    if window is some(since) { sales.repeats_and_order_are_ignored(since, left, right) }
+    if basis.window is some(since) { sales.repeats_and_order_are_ignored(since, left, right) }
     forecast.repeats_and_order_are_ignored(left, right)
   }
 
   // These steps keep the search short.
   prove a.has_unset_clock == b.has_unset_clock
-  prove a.sold(selection, window) == b.sold(selection, window)
-  if next_visit_at is some(at) {
-    sold = a.sold(selection, window).unless(doubt)
+  prove a.sold(selection, basis.window) == b.sold(selection, basis.window)
+  if basis.next_visit_at is some(at) {
+    sold = a.sold(selection, basis.window).unless(basis.doubt)
     capacity = slots.get(selection)?.capacity
-    prove a.load(selection, sold, capacity, fill, at) == b.load(selection, sold, capacity, fill, at)
+    prove a.load(selection, sold, capacity, basis.fill, at)
+      == b.load(selection, sold, capacity, basis.fill, at)
   }
 }
 
-proof fn same_audits_give_the_same_doubt(a: History, b: History, fill: Fill?) {
+proof fn same_audits_give_the_same_basis(
+  a: History,
+  b: History,
+  fill: Fill?,
+  next_visit_at: Moment?,
+) {
   require same_audits(a.audits, b.audits)
 
-  claim a.doubt(fill) == b.doubt(fill)
+  claim a.basis(fill, next_visit_at) == b.basis(fill, next_visit_at)
 
   prove every at: Moment { a.known_times().has(at) == b.known_times().has(at) }
 
   if fill is some(last) {
     fills.same_times_give_the_same_leeway(last, a.known_times(), b.known_times())
+    fills.same_times_give_the_same_window(
+      last, a.read_times, b.read_times, a.previous_read_times, b.previous_read_times,
+    )
   }
+
+  prove a.window(fill) == b.window(fill)
+  prove a.doubt(fill) == b.doubt(fill)
 }
 
 proof fn same_audits_give_the_same_list(
@@ -84,22 +92,13 @@ proof fn same_audits_give_the_same_list(
   prove a.last_read_at == b.last_read_at
   prove a.location == b.location
 
-  if fill is some(last) {
-    fills.same_times_give_the_same_window(
-      last, a.read_times, b.read_times, a.previous_read_times, b.previous_read_times,
-    )
-  }
-
   same_names_are_listed_alike(slots.keys(), a.selections, b.selections)
-  window = a.window(fill)
-  prove window == b.window(fill)
-  doubt = a.doubt(fill)
-  same_audits_give_the_same_doubt(a, b, fill)
+  same_audits_give_the_same_basis(a, b, fill, next_visit_at)
+  basis = a.basis(fill, next_visit_at)
   prove every selection in listed_first(slots.keys(), a.selections) {
-    a.line(selection, slots, window, doubt, fill, next_visit_at)
-      == b.line(selection, slots, window, doubt, fill, next_visit_at)
+    a.line(selection, slots, basis) == b.line(selection, slots, basis)
   } by {
-    same_audits_give_the_same_line(a, b, selection, slots, window, doubt, fill, next_visit_at)
+    same_audits_give_the_same_line(a, b, selection, slots, basis)
   }
 }
 

@@ -558,7 +558,7 @@ pub proof fn a_lost_read_loses_no_sales(
   }
 
   // It's unknown only if the machine had an earlier read at the fill, or another before `next`.
-  claim if sold_since(window, readings) is :unknown(doubt) {
+  claim if sold_since(window, readings) is :unknown(_) {
     window.first_by < lost.at or (window.next_read_at is some(at) and at < next.at)
   }
 
