@@ -5,37 +5,9 @@ import ./audit { Audit, Count, Counts, Misdating }
 import ./capacities { Slot }
 import ./fills { Fill }
 import ./forecast { Load, Outlook }
+import ./refill_list { Line, RefillList, listed_first, same_names_are_listed_alike }
 import ./route { Route }
 import ./sales { Amount, Doubt, Reading, FillWindow }
-
-pub data Line {
-  selection: Text,
-  product: Text,
-  capacity: Count?,
-  sold: Amount,
-  refill: Amount,
-  load: Load?,  // There's one if a visit was given.
-  has_higher_older_count: Bool,
-}
-
-spec fn Line.has_number(self) -> Bool { @sold is not :unknown(_) or @refill is not :unknown(_) }
-
-// With a visit, this goes by Load in place of Refill.
-fn Line.is_known(self) -> Bool {
-  if @load is some(load) { load is :about(_) } else { @refill is not :unknown(_) }
-}
-
-pub data RefillList {
-  machine: Text,
-  location: Text,
-  fill: Fill?,
-  last_read_at: Moment?,
-  lines: List<Line>,
-}
-
-pub fn RefillList.is_complete(self) -> Bool {
-  not @lines.is_empty() and @lines.all(line => line.is_known())
-}
 
 spec fn is_reading_of(reading: Reading, audit: Audit, counts: Counts) -> Bool {
   reading.at == audit.read_at
@@ -312,16 +284,6 @@ fn History.load(
   }
 
   forecast.load(sold, capacity, readings, outlook)
-}
-
-// The names in the operator's own order, and then the others, sorted.
-fn listed_first(listed: [Text], others: Set<Text>) -> List<Text> {
-  claim every name: Text { result.has(name) == (listed.has(name) or others.has(name)) }
-  claim result.all_distinct(name => name)
-
-  var names = Set.of(listed)
-  names.extend(others.keys().sorted())
-  names.keys()
 }
 
 // What all the lines of one machine's list go by, so that it's only worked out once.

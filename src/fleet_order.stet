@@ -6,14 +6,6 @@ spec fn same_audits(a: [Audit], b: [Audit]) -> Bool {
   (every audit in a { b.has(audit) }) and (every audit in b { a.has(audit) })
 }
 
-proof fn same_names_are_listed_alike(listed: [Text], a: Set<Text>, b: Set<Text>) {
-  require every name: Text { a.has(name) == b.has(name) }
-
-  claim listed_first(listed, a) == listed_first(listed, b)
-
-  same_members_sorted(a.keys().sorted(), b.keys().sorted(), (x, y) => x < y)
-}
-
 proof fn readings_are_shared(a: History, b: History, selection: Text) {
   require same_audits(a.audits, b.audits)
 

@@ -2,9 +2,9 @@
 import printf
 import time
 import unicode
-import ./fleet { Line, RefillList }
 import ./forecast { Load }
 import ./next_visit { NextVisit }
+import ./refill_list { Line, RefillList }
 import ./sales { Amount }
 import ./truck { Total, Truck }
 

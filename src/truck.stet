@@ -1,5 +1,5 @@
 // Adds up the loads that go on the truck.
-import ./fleet { Line, RefillList }
+import ./refill_list { Line, RefillList }
 
 // `sum` adds up the loads of `lines` lines, apart from the `unknown` ones.
 pub data Total { sum: i128, lines: Int, unknown: Int }
