@@ -30,34 +30,6 @@ spec fn loads_no_less(early: RefillList, late: RefillList) -> Bool {
   }
 }
 
-proof fn a_later_visit_never_lowers_a_line(
-  history: History,
-  line: Line,
-  fill: Fill?,
-  early_at: Moment,
-  late_at: Moment,
-) {
-  require early_at <= late_at
-
-  claim if history.load(line.selection, line.sold, line.capacity, fill, early_at) is :about(count) {
-    history.load(line.selection, line.sold, line.capacity, fill, late_at) is :about(later)
-      and later >= count
-  }
-
-  last_read_at = history.last_read_at else return
-  filled = fill else return
-  readings = history.readings.get(line.selection) else return
-  outlook = Outlook {
-    start: max(last_read_at, filled.earliest()),
-    visit_at: early_at,
-    fill_day_ends_at: filled.day_ends_at(),
-    has_unset_clock: history.has_unset_clock,
-  }
-
-  // This keeps the search short.
-  forecast.a_later_visit_never_lowers_a_load(line.sold, line.capacity, readings, outlook, late_at)
-}
-
 proof fn a_later_visit_never_lowers_a_list(
   fleet: Fleet,
   machine: Text,
@@ -73,7 +45,7 @@ proof fn a_later_visit_never_lowers_a_list(
     fleet.list(machine, slots, last_fills, late_at),
   )
 
-  history = fleet.histories.get(machine) else History {}
+  history = fleet.histories.get(machine) else History.new()
   fill = last_fills.get(machine)
   prove every line in fleet.list(machine, slots, last_fills, early_at).lines {
     if history.load(line.selection, line.sold, line.capacity, fill, early_at) is :about(count) {

@@ -1,5 +1,5 @@
 // Proves that a lost read at the fill loses no sales, whichever counts the other records lack.
-part of fleet
+part of history
 
 // A read at that time would have been at the fill, if its record were here.
 spec fn History.would_be_at_fill(self, lost_at: Moment, fill: Fill) -> Bool {
