@@ -78,6 +78,7 @@ pub spec fn Fleet.is_set_back(self, audit: Audit, last_fills: Map<Text, Fill>) -
     and history.is_set_back(audit, last_fills.get(audit.machine))
 }
 
+// Each machine's set-back records, as its own history judges them.
 pub fn Fleet.set_back(self, last_fills: Map<Text, Fill>) -> Set<Misdating> {
   claim every audit in @audits {
     @is_set_back(audit, last_fills)
@@ -85,7 +86,17 @@ pub fn Fleet.set_back(self, last_fills: Map<Text, Fill>) -> Set<Misdating> {
   }
 
   var found = Set<Misdating>()
-  for machine, history in @histories { found.extend(history.set_back(last_fills.get(machine))) }
+  for machine, history in @histories {
+    invariant every misdating: Misdating {
+      found.has(misdating)
+        == (not _rest.has(misdating.machine)
+          and @histories.get(misdating.machine) is some(own)
+          and own.set_back(last_fills.get(misdating.machine)).has(misdating))
+    }
+
+    found.extend(history.set_back(last_fills.get(machine)))
+  }
+
   found
 }
 
