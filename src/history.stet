@@ -200,7 +200,8 @@ spec fn History.has_no_later_read(self, fill: Fill?) -> Bool {
     and every audit in @audits { last.is_too_soon(audit.read_at, @known_times()) }
 }
 
-// The first reason why none of this machine's counts can give a number, if there's any.
+// The first reason to distrust every number that this machine's counts give, if there's any. With
+// no read or no fill they give none, and `sold` says so itself.
 fn History.doubt(self, fill: Fill?) -> Doubt? {
   claim result
     == if @audits.any(audit => @is_set_back(audit, fill)) {

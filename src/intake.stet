@@ -152,7 +152,19 @@ pub fn Intake.set_back_problems(self, last_fills: Map<Text, Fill>) -> List<Text>
   }
 
   set_back = @fleet.set_back(last_fills)
-  @misdated
-    .filter(record => record.read.misdating() is some(misdating) and set_back.has(misdating))
-    .map(record => located(record.file_name, record.line, clock_set_back))
+  var problems = List<Text>()
+  for done, record in @misdated {
+    // This keeps the search short.
+    invariant every earlier in @misdated[..done] {
+      if @fleet.is_set_back(earlier.read, last_fills) {
+        problems.has(located(earlier.file_name, earlier.line, clock_set_back))
+      }
+    }
+
+    if record.read.misdating() is some(misdating) and set_back.has(misdating) {
+      problems.push(located(record.file_name, record.line, clock_set_back))
+    }
+  }
+
+  problems
 }

@@ -7,6 +7,7 @@ import printf
 import ./capacities
 import ./fills
 import ./fleet { Fleet }
+import ./history { History }
 import ./intake { Intake }
 import ./next_visit { NextVisit }
 import ./records
@@ -15,6 +16,7 @@ import ./route { Route, Stop }
 
 // There's no way into a refill list that goes around the checksum.
 claim never uses Fleet.add except [Intake.add_pieces]
+claim never uses History.add except [Intake.add_pieces]
 
 // The exit codes.
 const needs_attention: u8 = 1
