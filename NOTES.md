@@ -29,8 +29,6 @@ None.
   others follow, sorted.
 - A record is another machine's only if its checksum is good and it has just one serial number, which
   can be read. That goes by the whole record, wherever in it the problem is.
-- Two reads with the same time and different lifetime counts don't make a selection unknown if they're
-  older than the read that it's measured from.
 - For a fill with a time, a missing read is at the fill only if it's at least as near to it as any here.
 - A missing count is worked back only from the first read with a count from the fill on, and never past
   a record that lacks the count, as it could be if the machine doesn't update its previous read's time.
