@@ -154,7 +154,9 @@ pub fn Intake.set_back_problems(self, last_fills: Map<Text, Fill>) -> List<Text>
   set_back = @fleet.set_back(last_fills)
   var problems = List<Text>()
   for done, record in @misdated {
-    // This keeps the search short.
+    // Both claims hold of the records that are done. Saying so keeps the search short.
+    invariant problems.size
+      == @misdated[..done].count(earlier => @fleet.is_set_back(earlier.read, last_fills))
     invariant every earlier in @misdated[..done] {
       if @fleet.is_set_back(earlier.read, last_fills) {
         problems.has(located(earlier.file_name, earlier.line, clock_set_back))
